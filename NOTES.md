@@ -1,0 +1,20 @@
+# Notes
+
+## Open questions
+- **May the library stand a mirror up in a gap that she left empty?** The spec speaks only of
+  flipping mirrors, but it also says that only her pins or her dots can make one line impossible.
+  To keep that promise, an empty gap counts as an unpinned mirror that lies flat, and flipping it
+  stands it up. That's a last resort, after turning the mirrors that she placed. To keep a crossing,
+  she pins it.
+
+## What must always hold
+1. A mirror that I pinned never moves.
+2. A mirror is flipped only when that joins two loops.
+3. The line that I'm given is closed, and obeys the mirrors as they stand after the flips.
+4. It goes around every dot, and I never draw a stroke twice.
+5. I'm told that one line is impossible only when no setting of my unpinned mirrors would make one,
+   and then I'm shown every loop that remains.
+
+## Other rules
+- Dots sit on a square grid. Two dots are neighbors only if they're side by side in a row or a
+  column, so dots that touch at a corner can't share a line.

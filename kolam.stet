@@ -1,0 +1,1 @@
+// Turns a grid of dots and mirrors into one unbroken kolam line.
