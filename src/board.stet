@@ -1,0 +1,92 @@
+// An artist's design, and the checked form of it that a line can be bounced through.
+
+import ./grid { Dot, Gap, Stroke }
+
+must only panic explicitly
+
+// How a mirror is set in the gap between two dots.
+pub type Setting =
+  // It lies flat, and the line crosses itself over it.
+  | flat
+  // It stands between the dots like a wall, and the line turns back around each of them.
+  | across
+  // It points from one dot to the other, and the line passes on both sides of the pair.
+  | along
+
+// A mirror in a gap. If it's pinned, it's never flipped.
+pub data Mirror { gap: Gap, setting: Setting, is_pinned: Bool }
+
+// An arrangement of dots and mirrors, in any order. A gap that isn't listed has a flat mirror that
+// isn't pinned.
+pub data Design { dots: List<Dot>, mirrors: List<Mirror> }
+
+// Why a design was refused.
+pub type Problem =
+  | no_dots
+  // This mirror doesn't have a dot on each side.
+  | stray_mirror(Gap)
+  // This gap is listed twice, with different settings or pins.
+  | conflicting_mirrors(Gap)
+
+pub Problem is Shown {
+  fn text(self) -> Text {
+    match self {
+      :no_dots => "the design has no dots"
+      :stray_mirror(gap) => "the mirror {describe(gap)} isn't between two dots"
+      :conflicting_mirrors(gap) => "there are two different mirrors {describe(gap)}"
+    }
+  }
+}
+
+fn describe(gap: Gap) -> Text {
+  "{gap.side().name} of column {gap.dot().column}, row {gap.dot().row}"
+}
+
+// A design with a mirror in every gap between two dots. Both are in reading order, so that nothing
+// depends on the order in which the artist placed them.
+pub type Board { pub readonly dots: Set<Dot>, pub readonly mirrors: Map<Gap, Mirror> }
+
+pub fn Board.of(design: Design) -> Board fails Problem {
+  if design.dots.is_empty() { fail :no_dots }
+  dots = Set.of(design.dots.sorted_by(dot => (dot.row, dot.column)))
+
+  var placed = Map<Gap, Mirror>()
+  for mirror in design.mirrors {
+    if not mirror.gap.is_between(dots) { fail :stray_mirror(mirror.gap) }
+    if placed.get(mirror.gap) is some(earlier) and earlier != mirror {
+      fail :conflicting_mirrors(mirror.gap)
+    }
+
+    placed[mirror.gap] = mirror
+  }
+
+  var mirrors = Map<Gap, Mirror>()
+  for dot in dots {
+    for gap in [Gap.east_of(dot), Gap.south_of(dot)] {
+      if gap.is_between(dots) {
+        mirrors[gap] = placed.get(gap) else Mirror { gap, setting: :flat, is_pinned: false }
+      }
+    }
+  }
+
+  Board { dots, mirrors }
+}
+
+// Four strokes start at a gap, and its mirror links them in two pairs. This returns the one that's
+// linked to `stroke`. Where there's no dot on the other side, the line turns back around its own.
+pub fn Board.partner(self, stroke: Stroke) -> Stroke {
+  Stroke { dot, from, to } = stroke
+  turned_back = Stroke { dot, from, to: to.opposite() }
+  neighbor = dot.neighbor(from) else return turned_back
+  gap = dot.gap(from) else return turned_back
+  mirror = @mirrors.get(gap) else return turned_back
+
+  match mirror.setting {
+    :across => turned_back
+    :along => Stroke { dot: neighbor, from: from.opposite(), to }
+    :flat => Stroke { dot: neighbor, from: from.opposite(), to: to.opposite() }
+  }
+}
+
+// The stroke that's drawn after this one.
+pub fn Board.next(self, stroke: Stroke) -> Stroke { @partner(stroke.reversed()) }

@@ -1,0 +1,69 @@
+// The geometry of a kolam. Each dot sits in the middle of a square cell, and the line goes around
+// it in four strokes, each from the middle of one side of the cell to the middle of the next.
+
+must only panic explicitly
+
+// A place on the grid. Columns grow to the east, and rows to the south.
+pub data Dot { column: i32, row: i32 }
+
+// A side of a dot's cell.
+pub type Side = north | east | south | west
+
+// The place between two neighboring dots, named for the one that's further west or north.
+pub type Gap = east_of(Dot) | south_of(Dot)
+
+// A quarter of the way around a dot, from the middle of one side of its cell to the middle of the
+// next.
+pub data Stroke { dot: Dot, from: Side, to: Side } where from.is_level() != to.is_level()
+
+pub table Side.opposite(self) -> Side {
+  :north => :south
+  :east  => :west
+  :south => :north
+  :west  => :east
+}
+
+// Whether this side runs along a row.
+pub fn Side.is_level(self) -> Bool { self is :north | :south }
+
+// Returns none at the edge of the grid, where the numbers run out.
+pub fn Dot.neighbor(self, side: Side) -> Dot? {
+  match side {
+    :north => Dot { ..self, row: try @row.checked_sub(1) }
+    :east => Dot { ..self, column: try @column.checked_add(1) }
+    :south => Dot { ..self, row: try @row.checked_add(1) }
+    :west => Dot { ..self, column: try @column.checked_sub(1) }
+  }
+}
+
+// The gap on one side of this dot.
+pub fn Dot.gap(self, side: Side) -> Gap? {
+  match side {
+    :north => :south_of(try @neighbor(:north))
+    :east => :east_of(self)
+    :south => :south_of(self)
+    :west => :east_of(try @neighbor(:west))
+  }
+}
+
+// The dot that this gap is named for.
+pub fn Gap.dot(self) -> Dot {
+  match self {
+    :east_of(dot) | :south_of(dot) => dot
+  }
+}
+
+// The side of its dot that this gap is on.
+pub fn Gap.side(self) -> Side {
+  match self {
+    :east_of(_) => :east
+    :south_of(_) => :south
+  }
+}
+
+pub fn Gap.is_between(self, dots: Set<Dot>) -> Bool {
+  dots.has(@dot()) and @dot().neighbor(@side()) is some(other) and dots.has(other)
+}
+
+// The same stroke, drawn the other way.
+pub fn Stroke.reversed(self) -> Stroke { Stroke { dot: @dot, from: @to, to: @from } }
