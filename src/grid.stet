@@ -16,6 +16,9 @@ pub type Gap = east_of(Dot) | south_of(Dot)
 // next.
 pub data Stroke { dot: Dot, from: Side, to: Side } where from.is_level() != to.is_level()
 
+// A corner of a dot's cell. A stroke cuts across one, in either direction.
+pub data Corner { dot: Dot, is_east: Bool, is_south: Bool }
+
 pub table Side.opposite(self) -> Side {
   :north => :south
   :east  => :west
@@ -67,3 +70,21 @@ pub fn Gap.is_between(self, dots: Set<Dot>) -> Bool {
 
 // The same stroke, drawn the other way.
 pub fn Stroke.reversed(self) -> Stroke { Stroke { dot: @dot, from: @to, to: @from } }
+
+pub fn Stroke.corner(self) -> Corner {
+  Corner {
+    dot: @dot,
+    is_east: @from == :east or @to == :east,
+    is_south: @from == :south or @to == :south,
+  }
+}
+
+// The four strokes that go clockwise around this dot, starting at its west.
+pub fn Dot.strokes(self) -> [Stroke; 4] {
+  [
+    Stroke { dot: self, from: :west, to: :north },
+    Stroke { dot: self, from: :north, to: :east },
+    Stroke { dot: self, from: :east, to: :south },
+    Stroke { dot: self, from: :south, to: :west },
+  ]
+}

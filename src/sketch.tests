@@ -1,5 +1,6 @@
 // Lets tests draw their designs.
 
+import random
 import ./board { Design, Mirror, Setting }
 import ./grid { Dot, Gap }
 
@@ -38,3 +39,26 @@ pub fn rectangle(columns: Int, rows: Int) -> Design {
 }
 
 pub fn dot_at(column: Int, row: Int) -> Dot { Dot { column: i32(column), row: i32(row) } }
+
+// A small design, with holes, mirrors and pins. The seed also sets how common each
+// of those is, so that some designs are bare and some are crowded.
+pub fn random_design(seed: u64, max_side: Int = 6) -> Design {
+  var rng = random.new(seed)
+  (holes, mirrors, pins) = (rng.below(3), rng.below(11), rng.below(8))
+  var design = rectangle(1 + rng.below(max_side), 1 + rng.below(max_side))
+  first = design.dots[0]
+  design.dots.retain(dot => dot == first or rng.below(10) >= holes)
+
+  for dot in design.dots {
+    (column, row) = (Int(dot.column), Int(dot.row))
+    east = (Gap.east_of(dot), dot_at(column + 1, row))
+    south = (Gap.south_of(dot), dot_at(column, row + 1))
+    for (gap, other) in [east, south] {
+      if not design.dots.has(other) or rng.below(10) >= mirrors { continue }
+      setting = Setting.all[rng.below(3)]
+      design.mirrors.push(Mirror { gap, setting, is_pinned: rng.below(10) < pins })
+    }
+  }
+
+  design
+}

@@ -1,0 +1,96 @@
+// A plain model of a kolam, which shares no code with the library. A ball rolls diagonally over the
+// floor and bounces off whatever it meets. Lengths are doubled, so that dots are on even points.
+
+import ./board { Design, Mirror, Setting }
+import ./grid { Dot, Gap, Side, Stroke }
+
+pub type Point = (Int, Int)
+
+// One diagonal move of the ball.
+pub type Move = (Point, Point)
+
+fn center(dot: Dot) -> Point { (2 * Int(dot.column), 2 * Int(dot.row)) }
+
+fn beside(dot: Dot, side: Side) -> Point {
+  (x, y) = center(dot)
+  match side {
+    :north => (x, y - 1)
+    :east => (x + 1, y)
+    :south => (x, y + 1)
+    :west => (x - 1, y)
+  }
+}
+
+pub fn place_of(gap: Gap) -> Point {
+  match gap {
+    :east_of(dot) => beside(dot, :east)
+    :south_of(dot) => beside(dot, :south)
+  }
+}
+
+pub fn move_of(stroke: Stroke) -> Move {
+  (beside(stroke.dot, stroke.from), beside(stroke.dot, stroke.to))
+}
+
+fn undirected(move: Move) -> Move {
+  if move.0 < move.1 { move } else { (move.1, move.0) }
+}
+
+pub type Floor { dots: Set<Point>, settings: Map<Point, Setting> }
+
+pub fn Floor.of(design: Design) -> Floor {
+  Floor {
+    dots: Set.of(design.dots.map(center)),
+    settings: Map.of(design.mirrors, mirror => (place_of(mirror.gap), mirror.setting)),
+  }
+}
+
+fn Floor.after(self, move: Move) -> Move {
+  ((from_x, from_y), (x, y)) = move
+  (dx, dy) = (x - from_x, y - from_y)
+  is_in_a_row = x % 2 != 0
+  pair = if is_in_a_row { [(x - 1, y), (x + 1, y)] } else { [(x, y - 1), (x, y + 1)] }
+  is_inside = pair.all(dot => @dots.has(dot))
+  setting = if is_inside { @settings.get((x, y)) else :flat } else { Setting.across }
+
+  if setting == :flat { return ((x, y), (x + dx, y + dy)) }
+  is_upright = (setting == :across) == is_in_a_row
+  ((x, y), if is_upright { (x - dx, y + dy) } else { (x + dx, y - dy) })
+}
+
+fn Floor.all_moves(self) -> List<Move> {
+  var moves = List<Move>()
+  for (x, y) in @dots {
+    for (dx, dy) in [(-1, -1), (-1, 1), (1, -1), (1, 1)] {
+      moves.push(undirected(((x + dx, y), (x, y + dy))))
+    }
+  }
+
+  moves
+}
+
+pub fn Floor.loop_count(self) -> Int {
+  var seen = Set<Move>(), count = 0
+  for first in @all_moves() {
+    if seen.has(first) { continue }
+    count += 1
+    var move = first
+    while seen.add(undirected(move)) { move = @after(move) }
+  }
+
+  count
+}
+
+// Whether these are closed paths of the ball, which together make each move exactly once.
+pub fn Floor.is_drawn_by(self, loops: [List<Stroke>]) -> Bool {
+  var drawn = List<Move>()
+  for strokes in loops {
+    if strokes.is_empty() { return false }
+    for at, stroke in strokes {
+      if @after(move_of(stroke)) != move_of(strokes[(at + 1) % strokes.size]) { return false }
+      drawn.push(undirected(move_of(stroke)))
+    }
+  }
+
+  drawn.sorted() == @all_moves().sorted()
+}

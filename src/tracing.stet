@@ -1,0 +1,36 @@
+// Bounces a line through a board, and finds the loops that it makes.
+
+import ./board { Board }
+import ./grid { Corner, Stroke }
+
+must only panic explicitly
+
+// A closed line, in drawing order. Each stroke starts where the one before it ends, and the first
+// starts where the last ends.
+pub type Loop = List<Stroke>
+
+// All of a board's loops, and the index of the one that passes each corner.
+pub type Tracing { pub readonly loops: List<Loop>, pub readonly loop_at: Map<Corner, Size> }
+
+pub fn Tracing.of(board: Board) -> Tracing {
+  var loops = List<Loop>(), loop_at = Map<Corner, Size>()
+  for dot in board.dots {
+    for start in dot.strokes() {
+      if loop_at.has(start.corner()) { continue }
+      loops.push(follow(board, start, loops.size, edit loop_at))
+    }
+  }
+
+  Tracing { loops, loop_at }
+}
+
+// Follows the line until it's back at `start`, and marks each corner that it passes with `index`.
+fn follow(board: Board, start: Stroke, index: Size, edit loop_at: Map<Corner, Size>) -> Loop {
+  var strokes = List<Stroke>(), stroke = start
+  loop {
+    strokes.push(stroke)
+    loop_at[stroke.corner()] = index
+    stroke = board.next(stroke)
+    if stroke == start { return strokes }
+  }
+}
