@@ -1,0 +1,4 @@
+//! A small drawing application on top of the kolam library.
+
+pub mod sketch;
+pub mod svg;

@@ -1,0 +1,101 @@
+//! Renders a design and its loops. One unit is the distance between two neighboring dots.
+
+use stet_kolam::{Design, Dot, Gap, Mirror, Setting, Side, Stroke};
+
+const FLOOR: &str = "#4a1d14";
+const RICE_FLOUR: &str = "#fffaf0";
+const LOOP_COLORS: [&str; 6] = [RICE_FLOUR, "#ffc93c", "#6fd6c4", "#ff8fab", "#9db8ff", "#b5e06a"];
+const PINNED: &str = "#ff7b29";
+const UNPINNED: &str = "#9c7468";
+const PIXELS_PER_UNIT: f64 = 64.0;
+
+/// The radius of a bend that meets the middle of a stroke at each end.
+const BEND: f64 = std::f64::consts::SQRT_2 / 4.0;
+
+type Point = (f64, f64);
+
+pub fn render(design: &Design, loops: &[Vec<Stroke>]) -> String {
+    let (left, width) = span(design.dots.iter().map(|dot| dot.column));
+    let (top, height) = span(design.dots.iter().map(|dot| dot.row));
+    let mut svg = format!(
+        "<svg xmlns='http://www.w3.org/2000/svg' viewBox='{left} {top} {width} {height}' \
+         width='{}' height='{}' fill='none' stroke-linecap='round'>\n\
+         <rect x='{left}' y='{top}' width='{width}' height='{height}' fill='{FLOOR}'/>\n",
+        width * PIXELS_PER_UNIT,
+        height * PIXELS_PER_UNIT,
+    );
+    for (x, y) in design.dots.iter().map(center) {
+        svg += &format!("<circle cx='{x}' cy='{y}' r='0.07' fill='{RICE_FLOUR}'/>\n");
+    }
+    svg.extend(design.mirrors.iter().map(mirror_mark));
+    for (strokes, color) in loops.iter().zip(LOOP_COLORS.iter().cycle()) {
+        svg += &format!("<path d='{}' stroke='{color}' stroke-width='0.06'/>\n", outline(strokes));
+    }
+    svg + "</svg>\n"
+}
+
+/// Where the picture starts on one axis and how long it is, with a margin of one unit.
+fn span(places: impl Iterator<Item = i32> + Clone) -> (f64, f64) {
+    let low = f64::from(places.clone().min().unwrap_or(0));
+    let high = f64::from(places.max().unwrap_or(0));
+    (low - 1.0, high - low + 2.0)
+}
+
+/// Goes from the middle of each stroke to the middle of the next: straight on where the line
+/// crosses itself, and by a quarter circle where it bounces.
+fn outline(strokes: &[Stroke]) -> String {
+    let (x, y) = middle(&strokes[0]);
+    let mut path = format!("M {x} {y}");
+    for (stroke, next) in strokes.iter().zip(strokes.iter().cycle().skip(1)) {
+        let (before, after) = (heading(stroke), heading(next));
+        let (x, y) = middle(next);
+        if before == after {
+            path += &format!(" L {x} {y}");
+        } else {
+            let is_clockwise = before.0 * after.1 > before.1 * after.0;
+            path += &format!(" A {BEND:.4} {BEND:.4} 0 0 {} {x} {y}", u8::from(is_clockwise));
+        }
+    }
+    path + " Z"
+}
+
+fn mirror_mark(mirror: &Mirror) -> String {
+    let color = if mirror.is_pinned { PINNED } else { UNPINNED };
+    let (dot, (dx, dy)) = match &mirror.gap {
+        Gap::EastOf(dot) => (center(dot), toward(&Side::East)),
+        Gap::SouthOf(dot) => (center(dot), toward(&Side::South)),
+    };
+    let (x, y) = (dot.0 + dx / 2.0, dot.1 + dy / 2.0);
+    let (reach_x, reach_y) = match mirror.setting {
+        Setting::Across => (dy / 8.0, dx / 8.0),
+        Setting::Along => (dx / 8.0, dy / 8.0),
+        Setting::Flat => return format!("<circle cx='{x}' cy='{y}' r='0.11' fill='{color}'/>\n"),
+    };
+    let (x1, y1, x2, y2) = (x - reach_x, y - reach_y, x + reach_x, y + reach_y);
+    format!(
+        "<line x1='{x1}' y1='{y1}' x2='{x2}' y2='{y2}' stroke='{color}' stroke-width='0.05'/>\n"
+    )
+}
+
+fn center(dot: &Dot) -> Point {
+    (dot.column.into(), dot.row.into())
+}
+
+fn toward(side: &Side) -> Point {
+    match side {
+        Side::North => (0.0, -1.0),
+        Side::East => (1.0, 0.0),
+        Side::South => (0.0, 1.0),
+        Side::West => (-1.0, 0.0),
+    }
+}
+
+fn middle(stroke: &Stroke) -> Point {
+    let (dot, from, to) = (center(&stroke.dot), toward(&stroke.from), toward(&stroke.to));
+    (dot.0 + (from.0 + to.0) / 4.0, dot.1 + (from.1 + to.1) / 4.0)
+}
+
+fn heading(stroke: &Stroke) -> Point {
+    let (from, to) = (toward(&stroke.from), toward(&stroke.to));
+    (to.0 - from.0, to.1 - from.1)
+}

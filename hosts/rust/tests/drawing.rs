@@ -1,0 +1,43 @@
+use stet_kolam::{loops, stet, Dot, Gap, Problem};
+use threshold::{sketch, svg};
+
+fn picture(text: &str) -> String {
+    let design = sketch::parse(text).unwrap();
+    svg::render(&design, &loops(&design).unwrap())
+}
+
+#[test]
+fn a_lone_dot_gets_a_circle() {
+    let bend = "A 0.3536 0.3536 0 0 1";
+    let circle = format!(
+        "M -0.25 -0.25 {bend} 0.25 -0.25 {bend} 0.25 0.25 {bend} -0.25 0.25 {bend} -0.25 -0.25 Z"
+    );
+    assert!(picture("o").contains(&circle));
+}
+
+#[test]
+fn a_figure_of_eight_crosses_in_straight_lines() {
+    let svg = picture("o o");
+    assert_eq!(svg.matches("<path").count(), 1);
+    assert_eq!(svg.matches(" L ").count(), 2);
+}
+
+#[test]
+fn each_loop_gets_its_own_path() {
+    assert_eq!(picture("o|o|o").matches("<path").count(), 3);
+    assert_eq!(picture("o\n-\no").matches("<path").count(), 2);
+    assert_eq!(picture("o\n|\no").matches("<path").count(), 1);
+}
+
+#[test]
+fn a_refusal_arrives_as_its_own_type() {
+    let Err(stet::Error::Failed(problem)) = loops(&sketch::parse("o|").unwrap()) else {
+        panic!("a stray mirror wasn't refused");
+    };
+    assert_eq!(problem, Problem::StrayMirror(Gap::EastOf(Dot { column: 0, row: 0 })));
+}
+
+#[test]
+fn a_misplaced_mark_is_reported() {
+    assert_eq!(sketch::parse("oo").unwrap_err(), "'o' can't go on line 1, at character 2");
+}
