@@ -18,3 +18,10 @@
 ## Other rules
 - Dots sit on a square grid. Two dots are neighbors only if they're side by side in a row or a
   column, so dots that touch at a corner can't share a line.
+- A flip gives a standing mirror a quarter turn, or stands a flat one up like a wall between its
+  dots. No mirror is taken away, and as few as possible are added.
+- If one line is impossible, the loops that can be joined still are.
+- A design with no dots, a mirror without a dot on each side, or two different mirrors in one gap is
+  refused. A dot or a mirror that's simply listed twice counts once.
+- The first loop starts at the west of the first dot in reading order, and sets off clockwise. The
+  order in which dots and mirrors are listed changes nothing.

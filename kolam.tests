@@ -1,5 +1,5 @@
-import ./src/grid { Stroke }
-import ./src/model { Floor }
+import random
+import ./src/model { Floor, encloses, every_outcome, is_pinned }
 import ./src/sketch { dot_at, random_design, rectangle, sketch }
 
 test "a lone dot is circled clockwise, from its west" {
@@ -35,4 +35,83 @@ test "the model rejects a line that's open, incomplete, repeated or through a mi
   expect not floor.is_drawn_by([])
   expect not floor.is_drawn_by([line, line])
   expect not Floor.of(sketch(["o-o"])).is_drawn_by([line])
+}
+
+fn Kolam.loops(self) -> List<Loop> {
+  match @line {
+    :one(line) => [line]
+    :apart(loops: left) => left
+  }
+}
+
+test "a design that's already one line is left alone" {
+  design = rectangle(3, 2)
+  expect join(design) == Kolam { flips: [], line: :one(loops(design)[0]) }
+}
+
+test "a wall between two dots is turned" {
+  kolam = join(sketch(["o|o"]))
+  expect kolam.flips == [Flip { gap: :east_of(dot_at(0, 0)), from: :across, to: :along }]
+  expect kolam.line == :one(loops(sketch(["o-o"]))[0])
+}
+
+test "her own mirror is turned before a new one is added" {
+  expect join(sketch(["o o", "- -", "o o"])).flips.map(flip => flip.from) == [:across]
+  expect join(sketch(["o o", "= =", "o|o"])).flips.map(flip => flip.from) == [:across]
+  expect join(sketch(["o o", "", "o o"])).flips.map(flip => flip.from) == [:flat]
+}
+
+test "pins can keep loops apart, and the rest are still joined" {
+  kolam = join(sketch(["o!o|o"]))
+  expect kolam.flips.size == 1
+  expect kolam.line is :apart(..) and kolam.loops() == loops(sketch(["o!o-o"]))
+}
+
+test "pinned crossings stay crossings" {
+  kolam = join(sketch(["oxo", "x x", "oxo"]))
+  expect kolam.flips.is_empty() and kolam.loops().size == 2
+}
+
+test "dots that only touch at a corner stay apart" {
+  kolam = join(sketch(["o", "", "  o"]))
+  expect kolam.flips.is_empty() and kolam.loops().size == 2
+}
+
+test "each flip joins two loops at an unpinned mirror, and the line obeys them" (seed: u64) {
+  design = random_design(seed)
+  kolam = join(design)
+  var floor = Floor.of(design)
+  for flip in kolam.flips {
+    expect not is_pinned(design, flip.gap)
+    expect flip.from == floor.setting(flip.gap) and flip.to != :flat
+    flipped = floor.with_setting(flip.gap, flip.to)
+    expect flipped.loop_count() == floor.loop_count() - 1
+    floor = flipped
+  }
+
+  expect floor.is_drawn_by(kolam.loops())
+  expect (kolam.line is :one(_)) == (floor.loop_count() == 1)
+}
+
+test "a single line has every dot inside it" (seed: u64) {
+  design = random_design(seed)
+  :one(line) = join(design).line else return
+  expect design.dots.all(dot => encloses(line, dot))
+  expect not encloses(line, dot_at(-1, 0))
+}
+
+test "no setting makes fewer loops, or as few with fewer mirrors added" (seed: u64) {
+  set_time_limit(120s)
+  design = random_design(seed, 3, 2)
+  kolam = join(design)
+  added = kolam.flips.count(flip => flip.from == :flat)
+  expect every_outcome(design).min() == (kolam.loops().size, added)
+}
+
+test "the order in which she placed things doesn't matter" (seed: u64) {
+  design = random_design(seed)
+  var shuffled = copy design, rng = random.new(seed)
+  rng.shuffle(edit shuffled.dots)
+  rng.shuffle(edit shuffled.mirrors)
+  expect join(shuffled) == join(design)
 }

@@ -1,6 +1,6 @@
 // An artist's design, and the checked form of it that a line can be bounced through.
 
-import ./grid { Dot, Gap, Stroke }
+import ./grid { Dot, Gap, Side, Stroke }
 
 must only panic explicitly
 
@@ -90,3 +90,27 @@ pub fn Board.partner(self, stroke: Stroke) -> Stroke {
 
 // The stroke that's drawn after this one.
 pub fn Board.next(self, stroke: Stroke) -> Stroke { @partner(stroke.reversed()) }
+
+// A stroke from each of the two pieces of line that pass a mirror.
+pub fn Mirror.strands(self) -> (Stroke, Stroke) {
+  (dot, from) = (@gap.dot(), @gap.side())
+  to: Side = if from.is_level() { :east } else { :south }
+  first = Stroke { dot, from, to }
+  if @setting != :across { return (first, Stroke { dot, from, to: to.opposite() }) }
+
+  neighbor = dot.neighbor(from) else panic("a board's mirrors are all between two dots")
+  (first, Stroke { dot: neighbor, from: from.opposite(), to })
+}
+
+// A standing mirror makes a quarter turn, and a flat one stands up. None is ever laid flat, since
+// that would take it out of her design.
+pub table Setting.flipped(self) -> Setting {
+  :flat   => :across
+  :across => :along
+  :along  => :across
+}
+
+pub fn Board.flip(edit self, gap: Gap) {
+  edit mirror = @mirrors.get(gap) else panic("only a gap between two dots is flipped")
+  mirror.setting = mirror.setting.flipped()
+}

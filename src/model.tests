@@ -94,3 +94,44 @@ pub fn Floor.is_drawn_by(self, loops: [List<Stroke>]) -> Bool {
 
   drawn.sorted() == @all_moves().sorted()
 }
+
+// Whether the dot is inside the line: a ray from it to the east crosses an odd number of times.
+// The ray runs just below the dot's row, so that it never meets the end of a move.
+pub fn encloses(line: [Stroke], dot: Dot) -> Bool {
+  (x, y) = center(dot)
+  crossings =
+    line.map(move_of).count(((from, to)) => { min(from.1, to.1) == y and from.0 + to.0 > 2 * x })
+
+  crossings % 2 == 1
+}
+
+// The floor with one mirror set differently.
+pub fn Floor.with_setting(self, gap: Gap, setting: Setting) -> Floor {
+  var floor = self
+  floor.settings[place_of(gap)] = setting
+  floor
+}
+
+pub fn Floor.setting(self, gap: Gap) -> Setting { @settings.get(place_of(gap)) else :flat }
+
+// The loop count and the number of mirrors added, for every way to set the unpinned gaps.
+pub fn every_outcome(design: Design) -> List<(Int, Int)> {
+  start = Floor.of(design)
+  var floors: List<(Floor, Int)> = [(start, 0)]
+  for dot in design.dots {
+    for (gap, (dx, dy)) in [(Gap.east_of(dot), (1, 0)), (Gap.south_of(dot), (0, 1))] {
+      (x, y) = place_of(gap)
+      if not start.dots.has((x + dx, y + dy)) or is_pinned(design, gap) { continue }
+      floors = floors.flat_map(((floor, added)) => Setting.all.map(setting => {
+        is_added = start.setting(gap) == :flat and setting != :flat
+        (floor.with_setting(gap, setting), added + Int(is_added))
+      }))
+    }
+  }
+
+  floors.map(((floor, added)) => (floor.loop_count(), added))
+}
+
+pub fn is_pinned(design: Design, gap: Gap) -> Bool {
+  design.mirrors.any(mirror => mirror.gap == gap and mirror.is_pinned)
+}

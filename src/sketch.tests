@@ -42,10 +42,10 @@ pub fn dot_at(column: Int, row: Int) -> Dot { Dot { column: i32(column), row: i3
 
 // A small design, with holes, mirrors and pins. The seed also sets how common each
 // of those is, so that some designs are bare and some are crowded.
-pub fn random_design(seed: u64, max_side: Int = 6) -> Design {
+pub fn random_design(seed: u64, max_columns: Int = 6, max_rows: Int = 6) -> Design {
   var rng = random.new(seed)
   (holes, mirrors, pins) = (rng.below(3), rng.below(11), rng.below(8))
-  var design = rectangle(1 + rng.below(max_side), 1 + rng.below(max_side))
+  var design = rectangle(1 + rng.below(max_columns), 1 + rng.below(max_rows))
   first = design.dots[0]
   design.dots.retain(dot => dot == first or rng.below(10) >= holes)
 

@@ -1,6 +1,6 @@
 // Bounces a line through a board, and finds the loops that it makes.
 
-import ./board { Board }
+import ./board { Board, Mirror }
 import ./grid { Corner, Stroke }
 
 must only panic explicitly
@@ -33,4 +33,23 @@ fn follow(board: Board, start: Stroke, index: Size, edit loop_at: Map<Corner, Si
     stroke = board.next(stroke)
     if stroke == start { return strokes }
   }
+}
+
+// A mirror at which two different loops meet, with their indexes.
+pub data Meeting { mirror: Mirror, first: Size, second: Size }
+
+// Finds every meeting on the board that was traced, in reading order.
+pub fn Tracing.meetings(self, board: Board) -> List<Meeting> {
+  var meetings = List<Meeting>()
+  for _, mirror in board.mirrors {
+    (one, other) = mirror.strands()
+    (first, second) = (@loop_of(one), @loop_of(other))
+    if first != second { meetings.push(Meeting { mirror, first, second }) }
+  }
+
+  meetings
+}
+
+fn Tracing.loop_of(self, stroke: Stroke) -> Size {
+  @loop_at.get(stroke.corner()) else panic("every corner of the board was traced")
 }

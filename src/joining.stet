@@ -1,0 +1,35 @@
+// Joins a board's loops by flipping mirrors.
+//
+// Where two different loops meet at a mirror, any other setting splices them into one, and leaves
+// the rest alone. So the loops are the nodes of a graph, the unpinned mirrors at which they meet
+// are its edges, and the mirrors to flip are a spanning forest, which Kruskal's algorithm finds.
+
+import graph { UnionFind }
+import ./board { Board, Setting }
+import ./grid { Gap }
+import ./tracing { Meeting, Tracing }
+
+must only panic explicitly
+
+// A change to one mirror. To undo it, set the mirror back to `from`.
+pub data Flip { gap: Gap, from: Setting, to: Setting }
+
+// Flips mirrors until no two loops meet at an unpinned one, and returns the flips in order.
+pub fn join_loops(edit board: Board) -> List<Flip> {
+  var flips = List<Flip>(), joined = UnionFind.new()
+  for meeting in candidates(board, Tracing.of(board)) {
+    if not joined.union(meeting.first, meeting.second) { continue }
+    (gap, from) = (meeting.mirror.gap, meeting.mirror.setting)
+    board.flip(gap)
+    flips.push(Flip { gap, from, to: from.flipped() })
+  }
+
+  flips
+}
+
+// The meetings at unpinned mirrors, best first. Flat mirrors come last, so that as few as possible
+// are added to the ones that she placed.
+fn candidates(board: Board, tracing: Tracing) -> List<Meeting> {
+  unpinned = tracing.meetings(board).filter(meeting => not meeting.mirror.is_pinned)
+  unpinned.sorted_by(meeting => meeting.mirror.setting == :flat)
+}
