@@ -40,7 +40,7 @@ test "the model rejects a line that's open, incomplete, repeated or through a mi
 fn Kolam.loops(self) -> List<Loop> {
   match @line {
     :one(line) => [line]
-    :apart(loops: left) => left
+    :apart(loops: left, ..) => left
   }
 }
 
@@ -64,7 +64,8 @@ test "her own mirror is turned before a new one is added" {
 test "pins can keep loops apart, and the rest are still joined" {
   kolam = join(sketch(["o!o|o"]))
   expect kolam.flips.size == 1
-  expect kolam.line is :apart(..) and kolam.loops() == loops(sketch(["o!o-o"]))
+  expect kolam.line
+    == :apart(loops: loops(sketch(["o!o-o"])), blocking_pins: [:east_of(dot_at(0, 0))])
 }
 
 test "pinned crossings stay crossings" {
@@ -75,6 +76,7 @@ test "pinned crossings stay crossings" {
 test "dots that only touch at a corner stay apart" {
   kolam = join(sketch(["o", "", "  o"]))
   expect kolam.flips.is_empty() and kolam.loops().size == 2
+  expect kolam.line is :apart(loops: _, blocking_pins: [])
 }
 
 test "each flip joins two loops at an unpinned mirror, and the line obeys them" (seed: u64) {
@@ -114,4 +116,15 @@ test "the order in which she placed things doesn't matter" (seed: u64) {
   rng.shuffle(edit shuffled.dots)
   rng.shuffle(edit shuffled.mirrors)
   expect join(shuffled) == join(design)
+}
+
+test "the blocking pins are just those whose removal would leave fewer loops" (seed: u64) {
+  design = random_design(seed)
+  :apart(loops: left, blocking_pins: pins) = join(design).line else return
+  expect pins.all(gap => is_pinned(design, gap))
+  for at, mirror in design.mirrors {
+    var freed = copy design
+    freed.mirrors[at].is_pinned = false
+    expect join(freed).loops().size == left.size - Int(pins.has(mirror.gap))
+  }
 }

@@ -1,0 +1,59 @@
+//! Joins the design in a sketch, says what was flipped, and draws the result.
+
+use std::{
+    env,
+    error::Error,
+    fs,
+    path::{Path, PathBuf},
+    process::ExitCode,
+};
+use stet_kolam::{Gap, Line};
+use threshold::{editor::Editor, sketch, svg};
+
+fn main() -> ExitCode {
+    let args: Vec<_> = env::args_os().skip(1).map(PathBuf::from).collect();
+    let [sketch_file, picture_file] = &args[..] else {
+        eprintln!("usage: threshold SKETCH.txt PICTURE.svg");
+        return ExitCode::from(2);
+    };
+    match draw(sketch_file, picture_file) {
+        Ok(()) => ExitCode::SUCCESS,
+        Err(error) => {
+            eprintln!("threshold: {error}");
+            ExitCode::FAILURE
+        }
+    }
+}
+
+fn draw(sketch_file: &Path, picture_file: &Path) -> Result<(), Box<dyn Error>> {
+    let text = fs::read_to_string(sketch_file)
+        .map_err(|error| format!("can't read {}: {error}", sketch_file.display()))?;
+    let mut editor = Editor::new(sketch::parse(&text)?);
+    let kolam = editor.join()?;
+    for flip in &kolam.flips {
+        println!("Flip the mirror {}: {:?} to {:?}.", describe(&flip.gap), flip.from, flip.to);
+    }
+    let loops = match kolam.line {
+        Line::One(strokes) => {
+            println!("One line, of {} strokes.", strokes.len());
+            vec![strokes]
+        }
+        Line::Apart { loops, blocking_pins } => {
+            println!("{} loops remain apart.", loops.len());
+            for gap in &blocking_pins {
+                println!("Unpinning the mirror {} would join two.", describe(gap));
+            }
+            loops
+        }
+    };
+    fs::write(picture_file, svg::render(editor.design(), &loops))
+        .map_err(|error| format!("can't write {}: {error}", picture_file.display()))?;
+    Ok(())
+}
+
+fn describe(gap: &Gap) -> String {
+    match gap {
+        Gap::EastOf(dot) => format!("east of column {}, row {}", dot.column, dot.row),
+        Gap::SouthOf(dot) => format!("south of column {}, row {}", dot.column, dot.row),
+    }
+}
