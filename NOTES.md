@@ -25,3 +25,5 @@
   refused. A dot or a mirror that's simply listed twice counts once.
 - The first loop starts at the west of the first dot in reading order, and sets off clockwise. The
   order in which dots and mirrors are listed changes nothing.
+- Among equally good flips, those that keep the design's symmetry are favored, and then those near
+  its middle. That's a preference, and it can miss a symmetric answer.

@@ -7,6 +7,7 @@
 import graph { UnionFind }
 import ./board { Board, Setting }
 import ./grid { Gap }
+import ./symmetry { preferred_gaps }
 import ./tracing { Meeting, Tracing }
 
 must only panic explicitly
@@ -31,5 +32,8 @@ pub fn join_loops(edit board: Board) -> List<Flip> {
 // are added to the ones that she placed.
 fn candidates(board: Board, tracing: Tracing) -> List<Meeting> {
   unpinned = tracing.meetings(board).filter(meeting => not meeting.mirror.is_pinned)
-  unpinned.sorted_by(meeting => meeting.mirror.setting == :flat)
+  preferred = preferred_gaps(board, unpinned)
+  unpinned.sorted_by(meeting => {
+    (meeting.mirror.setting == :flat, not preferred.has(meeting.mirror.gap))
+  })
 }

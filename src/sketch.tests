@@ -62,3 +62,15 @@ pub fn random_design(seed: u64, max_columns: Int = 6, max_rows: Int = 6) -> Desi
 
   design
 }
+
+// A square of dots, with a wall in every gap.
+pub fn walled_square(side: Int) -> Design {
+  var design = rectangle(side, side)
+  for dot in design.dots {
+    wall = Mirror { gap: :east_of(dot), setting: :across, is_pinned: false }
+    if dot.column < side - 1 { design.mirrors.push(wall) }
+    if dot.row < side - 1 { design.mirrors.push(Mirror { ..wall, gap: :south_of(dot) }) }
+  }
+
+  design
+}
