@@ -45,13 +45,40 @@ fn describe(gap: Gap) -> Text {
 // A design with a mirror in every gap between two dots. Both are in reading order, so that nothing
 // depends on the order in which the artist placed them.
 pub type Board { pub readonly dots: Set<Dot>, pub readonly mirrors: Map<Gap, Mirror> }
+  claim every gap: Gap { @mirrors.has(gap) == gap.is_between(@dots) }
+  claim every gap, mirror in @mirrors { mirror.gap == gap }
+
+// A design has a dot, and each of its mirrors has a gap between two dots to itself.
+pub spec fn Design.is_valid(self) -> Bool {
+  @dots.size > 0 and every mirror in @mirrors {
+    (@dots.has(mirror.gap.dot()) and mirror.gap.far_dot() is some(dot) and @dots.has(dot))
+      and every other in @mirrors { other.gap != mirror.gap or other == mirror }
+  }
+}
+
+// The board has the design's dots and mirrors, and its other mirrors are flat and unpinned.
+pub spec fn Board.shows(self, design: Design) -> Bool {
+  (every dot: Dot { @dots.has(dot) == design.dots.has(dot) })
+    and (every mirror in design.mirrors { @mirrors.get(mirror.gap) == mirror })
+    and every _, mirror in @mirrors {
+      design.mirrors.has(mirror) or (mirror.setting == :flat and not mirror.is_pinned)
+    }
+}
 
 pub fn Board.of(design: Design) -> Board fails Problem {
+  claim succeeds == design.is_valid()
+  claim if succeeds { result.shows(design) }
+
   if design.dots.is_empty() { fail :no_dots }
   dots = Set.of(design.dots.sorted_by(dot => (dot.row, dot.column)))
 
   var placed = Map<Gap, Mirror>()
-  for mirror in design.mirrors {
+  for at, mirror in design.mirrors {
+    invariant every earlier in design.mirrors[..at] { placed.get(earlier.gap) == earlier }
+    invariant every gap, earlier in placed {
+      earlier.gap == gap and gap.is_between(dots) and design.mirrors.has(earlier)
+    }
+
     if not mirror.gap.is_between(dots) { fail :stray_mirror(mirror.gap) }
     if placed.get(mirror.gap) is some(earlier) and earlier != mirror {
       fail :conflicting_mirrors(mirror.gap)
@@ -62,6 +89,14 @@ pub fn Board.of(design: Design) -> Board fails Problem {
 
   var mirrors = Map<Gap, Mirror>()
   for dot in dots {
+    invariant every gap: Gap {
+      mirrors.has(gap) == (gap.is_between(dots) and not _rest.has(gap.dot()))
+    }
+
+    invariant every gap, mirror in mirrors {
+      mirror == (placed.get(gap) else Mirror { gap, setting: :flat, is_pinned: false })
+    }
+
     for gap in [Gap.east_of(dot), Gap.south_of(dot)] {
       if gap.is_between(dots) {
         mirrors[gap] = placed.get(gap) else Mirror { gap, setting: :flat, is_pinned: false }
@@ -88,6 +123,13 @@ pub fn Board.partner(self, stroke: Stroke) -> Stroke {
   }
 }
 
+// Mirrors link strokes in pairs, and never lead off the board.
+pub proof fn partners_pair_up(board: Board, stroke: Stroke) {
+  claim board.partner(board.partner(stroke)) == stroke
+  claim board.partner(stroke) != stroke
+  claim board.dots.has(board.partner(stroke).dot) == board.dots.has(stroke.dot)
+}
+
 // The stroke that's drawn after this one.
 pub fn Board.next(self, stroke: Stroke) -> Stroke { @partner(stroke.reversed()) }
 
@@ -98,7 +140,7 @@ pub fn Mirror.strands(self) -> (Stroke, Stroke) {
   first = Stroke { dot, from, to }
   if @setting != :across { return (first, Stroke { dot, from, to: to.opposite() }) }
 
-  neighbor = dot.neighbor(from) else panic("a board's mirrors are all between two dots")
+  neighbor = @gap.far_dot() else panic("a board's mirrors are all between two dots")
   (first, Stroke { dot: neighbor, from: from.opposite(), to })
 }
 

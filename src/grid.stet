@@ -64,8 +64,11 @@ pub fn Gap.side(self) -> Side {
   }
 }
 
+// The dot on the other side of this gap.
+pub fn Gap.far_dot(self) -> Dot? { @dot().neighbor(@side()) }
+
 pub fn Gap.is_between(self, dots: Set<Dot>) -> Bool {
-  dots.has(@dot()) and @dot().neighbor(@side()) is some(other) and dots.has(other)
+  dots.has(@dot()) and @far_dot() is some(other) and dots.has(other)
 }
 
 // The same stroke, drawn the other way.

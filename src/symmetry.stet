@@ -99,11 +99,17 @@ fn matching_sets(tier: Tier, symmetry: [Motion]) -> List<List<Meeting>> {
 
 // Whether each of these would still join two loops after the others had been flipped.
 fn each_would_join(meetings: [Meeting], edit joined: UnionFind) -> Bool {
-  var roots = Map<Size, Size>(), trial = UnionFind.new()
+  // There are at most eight, so the trial joins are just a list of renamings, applied in order.
+  var renamings = List<(Size, Size)>()
   for meeting in meetings {
-    first = copy roots.get_or_insert(joined.find(meeting.first), roots.size)
-    second = copy roots.get_or_insert(joined.find(meeting.second), roots.size)
-    if not trial.union(first, second) { return false }
+    var first = joined.find(meeting.first), second = joined.find(meeting.second)
+    for (from, to) in renamings {
+      if first == from { first = to }
+      if second == from { second = to }
+    }
+
+    if first == second { return false }
+    renamings.push((first, second))
   }
 
   true

@@ -9,15 +9,19 @@ must only panic explicitly
 // starts where the last ends.
 pub type Loop = List<Stroke>
 
+// This is the range that a UnionFind takes.
+pub type LoopIndex = Int where 0 <= it < 1 << 32
+
 // All of a board's loops, and the index of the one that passes each corner.
-pub type Tracing { pub readonly loops: List<Loop>, pub readonly loop_at: Map<Corner, Size> }
+pub type Tracing { pub readonly loops: List<Loop>, pub readonly loop_at: Map<Corner, LoopIndex> }
 
 pub fn Tracing.of(board: Board) -> Tracing {
-  var loops = List<Loop>(), loop_at = Map<Corner, Size>()
+  var loops = List<Loop>(), loop_at = Map<Corner, LoopIndex>()
   for dot in board.dots {
     for start in dot.strokes() {
       if loop_at.has(start.corner()) { continue }
-      loops.push(follow(board, start, loops.size, edit loop_at))
+      index = LoopIndex.of(loops.size) else panic("memory runs out long before 2^32 loops")
+      loops.push(follow(board, start, index, edit loop_at))
     }
   }
 
@@ -25,7 +29,12 @@ pub fn Tracing.of(board: Board) -> Tracing {
 }
 
 // Follows the line until it's back at `start`, and marks each corner that it passes with `index`.
-fn follow(board: Board, start: Stroke, index: Size, edit loop_at: Map<Corner, Size>) -> Loop {
+fn follow(
+  board: Board,
+  start: Stroke,
+  index: LoopIndex,
+  edit loop_at: Map<Corner, LoopIndex>,
+) -> Loop {
   var strokes = List<Stroke>(), stroke = start
   loop {
     strokes.push(stroke)
@@ -36,7 +45,7 @@ fn follow(board: Board, start: Stroke, index: Size, edit loop_at: Map<Corner, Si
 }
 
 // A mirror at which two different loops meet, with their indexes.
-pub data Meeting { mirror: Mirror, first: Size, second: Size }
+pub data Meeting { mirror: Mirror, first: LoopIndex, second: LoopIndex }
 
 // Finds every meeting on the board that was traced, in reading order.
 pub fn Tracing.meetings(self, board: Board) -> List<Meeting> {
@@ -50,6 +59,6 @@ pub fn Tracing.meetings(self, board: Board) -> List<Meeting> {
   meetings
 }
 
-fn Tracing.loop_of(self, stroke: Stroke) -> Size {
+fn Tracing.loop_of(self, stroke: Stroke) -> LoopIndex {
   @loop_at.get(stroke.corner()) else panic("every corner of the board was traced")
 }
