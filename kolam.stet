@@ -3,7 +3,7 @@
 import ./src/board { Board, Design, Problem }
 import ./src/grid { Gap }
 import ./src/joining { Flip, join_loops }
-import ./src/tracing { Loop, Tracing }
+import ./src/tracing { Loop, Tracing, is_drawing }
 
 must only panic explicitly
 
@@ -39,4 +39,9 @@ fn line_of(board: Board) -> Line {
 }
 
 // Returns the loops that a design makes as it stands, without flipping anything.
-export fn loops(design: Design) -> List<Loop> fails Problem { Tracing.of(Board.of(design)).loops }
+export fn loops(design: Design) -> List<Loop> fails Problem {
+  claim succeeds == design.is_valid()
+  claim if succeeds { is_drawing(Board.of(design), result) }
+
+  Tracing.of(Board.of(design)).loops
+}

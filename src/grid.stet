@@ -82,6 +82,11 @@ pub fn Stroke.corner(self) -> Corner {
   }
 }
 
+// Each corner is cut by one stroke and its reverse.
+pub proof fn corner_has_two_strokes(a: Stroke, b: Stroke) {
+  claim (a.corner() == b.corner()) == (a == b or a == b.reversed())
+}
+
 // The four strokes that go clockwise around this dot, starting at its west.
 pub fn Dot.strokes(self) -> [Stroke; 4] {
   [

@@ -1,7 +1,10 @@
 // Bounces a line through a board, and finds the loops that it makes.
 
-import ./board { Board, Mirror }
-import ./grid { Corner, Stroke }
+import ./board { Board, Mirror, partners_pair_up }
+import ./connection { corners_of, is_an_equivalence, is_closed, on_one_loop, partners_share_a_loop }
+import ./grid { Corner, Stroke, corner_has_two_strokes }
+
+part proofs/tracing
 
 must only panic explicitly
 
@@ -12,35 +15,114 @@ pub type Loop = List<Stroke>
 // This is the range that a UnionFind takes.
 pub type LoopIndex = Int where 0 <= it < 1 << 32
 
+// Each stroke leads on to the next, and the last leads back to the first.
+pub spec fn is_loop(board: Board, strokes: [Stroke]) -> Bool {
+  strokes.size > 0
+    and is_path(board, strokes)
+    and board.next(strokes[strokes.size - 1]) == strokes[0]
+}
+
+pub spec fn is_path(board: Board, strokes: [Stroke]) -> Bool {
+  every at in 1..strokes.size { strokes[at] == board.next(strokes[at - 1]) }
+}
+
+pub spec fn passes(strokes: [Stroke], corner: Corner) -> Bool {
+  any stroke in strokes { stroke.corner() == corner }
+}
+
+// These are closed loops, and between them they pass each corner of each dot exactly once.
+pub spec fn is_drawing(board: Board, loops: [Loop]) -> Bool {
+  (every strokes in loops {
+    is_loop(board, strokes) and strokes.all_distinct(s => s.corner())
+  })
+    and every corner: Corner {
+      board.dots.has(corner.dot) == (any strokes in loops { passes(strokes, corner) })
+        and every i in 0..loops.size {
+          every j in 0..i { not (passes(loops[i], corner) and passes(loops[j], corner)) }
+        }
+    }
+}
+
 // All of a board's loops, and the index of the one that passes each corner.
 pub type Tracing { pub readonly loops: List<Loop>, pub readonly loop_at: Map<Corner, LoopIndex> }
 
+// `loop_at` says exactly which loop passes each corner.
+pub spec fn is_index(loop_at: Map<Corner, LoopIndex>, loops: [Loop]) -> Bool {
+  (every _, index in loop_at { index < loops.size }) and every index, strokes in loops {
+    every corner: Corner { passes(strokes, corner) == (loop_at.get(corner) == index) }
+  }
+}
+
+// `loop_at` has every corner of the board, and gives two the same index when they're on one loop.
+pub spec fn Tracing.labels(self, board: Board) -> Bool {
+  (every corner: Corner { @loop_at.has(corner) == board.dots.has(corner.dot) })
+    and every a, i in @loop_at {
+      every b, j in @loop_at { (i == j) == on_one_loop(board, a, b) }
+    }
+}
+
 pub fn Tracing.of(board: Board) -> Tracing {
+  claim is_drawing(board, result.loops)
+  claim result.labels(board)
+  claim is_index(result.loop_at, result.loops)
+
   var loops = List<Loop>(), loop_at = Map<Corner, LoopIndex>()
   for dot in board.dots {
-    for start in dot.strokes() {
-      if loop_at.has(start.corner()) { continue }
-      index = LoopIndex.of(loops.size) else panic("memory runs out long before 2^32 loops")
-      loops.push(follow(board, start, index, edit loop_at))
+    invariant is_traced_so_far(board, loops, loop_at)
+    invariant every corner: Corner {
+      if board.dots.has(corner.dot) and not _rest.has(corner.dot) { loop_at.has(corner) }
     }
+
+    for start in dot.strokes() { add_loop(board, start, edit loops, edit loop_at) }
   }
 
+  proof finished_tracing_is_a_drawing(board, loops, loop_at)
+  proof finished_tracing_labels_loops(board, loops, loop_at)
   Tracing { loops, loop_at }
 }
 
-// Follows the line until it's back at `start`, and marks each corner that it passes with `index`.
-fn follow(
+// Adds the loop that begins with `start`, unless it has been traced already.
+fn add_loop(
   board: Board,
   start: Stroke,
-  index: LoopIndex,
+  edit loops: List<Loop>,
   edit loop_at: Map<Corner, LoopIndex>,
-) -> Loop {
-  var strokes = List<Stroke>(), stroke = start
-  loop {
-    strokes.push(stroke)
+) {
+  proved require board.dots.has(start.dot), is_traced_so_far(board, loops, loop_at)
+  claim is_traced_so_far(board, loops, loop_at)
+  claim loop_at.has(start.corner())
+  claim every corner, _ in old loop_at { loop_at.has(corner) }
+
+  if loop_at.has(start.corner()) { return }
+  index = LoopIndex.of(loops.size) else panic("memory runs out long before 2^32 loops")
+  strokes = follow(board, start)
+  for at, stroke in strokes {
+    invariant every corner: Corner {
+      loop_at.get(corner)
+        == if passes(strokes[..at], corner) { index } else { (old loop_at).get(corner) }
+    }
+
     loop_at[stroke.corner()] = index
-    stroke = board.next(stroke)
-    if stroke == start { return strokes }
+  }
+
+  proof one_more_loop(board, loops, old loop_at, strokes, loop_at)
+  loops.push(strokes)
+}
+
+// Follows the line until it's back at `start`.
+fn follow(board: Board, start: Stroke) -> Loop {
+  claim is_loop(board, result) and result[0] == start
+  claim result.all_distinct(stroke => stroke.corner())
+
+  var strokes: Loop = [start]
+  loop {
+    invariant strokes.size > 0 and strokes[0] == start and is_path(board, strokes)
+    invariant strokes.all_distinct(stroke => stroke.corner())
+
+    next = board.next(strokes[strokes.size - 1])
+    if next == start { return strokes }
+    proof path_goes_somewhere_new(board, strokes)
+    strokes.push(next)
   }
 }
 
