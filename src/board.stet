@@ -152,7 +152,19 @@ pub table Setting.flipped(self) -> Setting {
   :along  => :across
 }
 
-pub fn Board.flip(edit self, gap: Gap) {
-  edit mirror = @mirrors.get(gap) else panic("only a gap between two dots is flipped")
-  mirror.setting = mirror.setting.flipped()
+pub fn Board.set(edit self, gap: Gap, setting: Setting) {
+  claim @differs_only_at(old self, gap)
+  claim if @mirrors.get(gap) is some(mirror) { mirror.setting == setting }
+
+  edit mirror = @mirrors.get(gap) else panic("only a gap between two dots has a mirror")
+  mirror.setting = setting
+}
+
+// The boards are the same, except perhaps for how one mirror is set.
+pub spec fn Board.differs_only_at(self, before: Board, gap: Gap) -> Bool {
+  identical(@dots, before.dots)
+    and @mirrors.get(gap)?.is_pinned == before.mirrors.get(gap)?.is_pinned
+    and every other: Gap {
+      other == gap or @mirrors.get(other) == before.mirrors.get(other)
+    }
 }

@@ -20,9 +20,10 @@ pub fn join_loops(edit board: Board) -> List<Flip> {
   var flips = List<Flip>(), joined = UnionFind.new()
   for meeting in candidates(board, Tracing.of(board)) {
     if not joined.union(meeting.first, meeting.second) { continue }
-    (gap, from) = (meeting.mirror.gap, meeting.mirror.setting)
-    board.flip(gap)
-    flips.push(Flip { gap, from, to: from.flipped() })
+    from = meeting.mirror.setting
+    flip = Flip { gap: meeting.mirror.gap, from, to: from.flipped() }
+    board.set(flip.gap, flip.to)
+    flips.push(flip)
   }
 
   flips
