@@ -135,12 +135,14 @@ pub fn Board.next(self, stroke: Stroke) -> Stroke { @partner(stroke.reversed()) 
 
 // A stroke from each of the two pieces of line that pass a mirror.
 pub fn Mirror.strands(self) -> (Stroke, Stroke) {
+  require @gap.far_dot() is not none
+
   (dot, from) = (@gap.dot(), @gap.side())
   to: Side = if from.is_level() { :east } else { :south }
   first = Stroke { dot, from, to }
   if @setting != :across { return (first, Stroke { dot, from, to: to.opposite() }) }
 
-  neighbor = @gap.far_dot() else panic("a board's mirrors are all between two dots")
+  neighbor = @gap.far_dot() else never
   (first, Stroke { dot: neighbor, from: from.opposite(), to })
 }
 
@@ -153,11 +155,24 @@ pub table Setting.flipped(self) -> Setting {
 }
 
 pub fn Board.set(edit self, gap: Gap, setting: Setting) {
-  claim @differs_only_at(old self, gap)
-  claim if @mirrors.get(gap) is some(mirror) { mirror.setting == setting }
+  require @mirrors.has(gap)
+  claim @differs_only_at(old self, gap) and @mirrors[gap].setting == setting
 
-  edit mirror = @mirrors.get(gap) else panic("only a gap between two dots has a mirror")
-  mirror.setting = setting
+  @mirrors[gap].setting = setting
+}
+
+// A copy with one mirror set. Claims use this, since they can't edit.
+pub fn Board.with_setting(self, gap: Gap, setting: Setting) -> Board {
+  var board = self
+  if board.mirrors.has(gap) { board.set(gap, setting) }
+  board
+}
+
+// This board could be made from `start` by setting its unpinned mirrors, in any way at all.
+pub spec fn Board.keeps_pins_of(self, start: Board) -> Bool {
+  identical(@dots, start.dots) and every gap, mirror in start.mirrors {
+    if mirror.is_pinned { @mirrors.get(gap) == mirror }
+  }
 }
 
 // The boards are the same, except perhaps for how one mirror is set.

@@ -5,33 +5,91 @@
 // are its edges, and the mirrors to flip are a spanning forest, which Kruskal's algorithm finds.
 
 import graph { UnionFind }
-import ./board { Board, Setting }
-import ./grid { Gap }
+import ./board { Board, Setting, partners_pair_up }
+import ./connection { corners_of, is_an_equivalence, is_closed, on_one_loop, partners_share_a_loop }
+import ./grid { Corner, Gap, Stroke }
+import ./splicing { flip_joins_two_loops, is_end, joins_two_loops, strands_cover_their_gap }
 import ./symmetry { preferred_gaps }
 import ./tracing { Meeting, Tracing }
+
+part proofs/joining
 
 must only panic explicitly
 
 // A change to one mirror. To undo it, set the mirror back to `from`.
 pub data Flip { gap: Gap, from: Setting, to: Setting }
 
+// The board as it stands once these flips have been made.
+pub spec fn after(board: Board, flips: [Flip]) -> Board {
+  last = flips.last() else return board
+  after(board, flips[..flips.size - 1]).with_setting(last.gap, last.to)
+}
+
+// Each flip joins two loops of the board that the earlier ones left.
+pub spec fn each_joins_two_loops(board: Board, flips: [Flip]) -> Bool {
+  last = flips.last() else return true
+  earlier = flips[..flips.size - 1]
+  each_joins_two_loops(board, earlier)
+    and joins_two_loops(after(board, earlier), after(board, flips), last.gap)
+}
+
+// The flip is of an unpinned mirror, says how the board had it, and leaves it standing.
+pub spec fn is_allowed(board: Board, flip: Flip) -> Bool {
+  mirror = board.mirrors.get(flip.gap) else return false
+  not mirror.is_pinned and flip.from == mirror.setting and flip.to != :flat
+}
+
+// Whatever could be joined by setting `start`'s unpinned mirrors is joined on `board`.
+pub spec fn is_fully_joined(start: Board, board: Board) -> Bool {
+  every other: Board {
+    every a: Corner {
+      every b: Corner {
+        if other.keeps_pins_of(start) and start.dots.has(a.dot) and on_one_loop(other, a, b) {
+          on_one_loop(board, a, b)
+        }
+      }
+    }
+  }
+}
+
 // Flips mirrors until no two loops meet at an unpinned one, and returns the flips in order.
 pub fn join_loops(edit board: Board) -> List<Flip> {
+  spec start = old board
+  claim identical(board, after(start, result)) and identical(board.dots, start.dots)
+  claim every flip in result { is_allowed(start, flip) }
+  claim each_joins_two_loops(start, result)
+  claim is_fully_joined(start, board)
+
+  tracing = Tracing.of(board)
+  meetings = candidates(board, tracing)
   var flips = List<Flip>(), joined = UnionFind.new()
-  for meeting in candidates(board, Tracing.of(board)) {
+  for at, meeting in meetings {
+    invariant identical(board, after(start, flips)) and identical(board.dots, start.dots)
+    invariant every flip in flips { is_allowed(start, flip) }
+    invariant each_joins_two_loops(start, flips)
+    invariant tracks_loops(joined, tracing, board)
+    invariant flipped_only_where_joined(joined, tracing, start, board)
+    invariant every earlier in meetings[..at] { are_joined(joined, earlier.first, earlier.second) }
+
+    spec board_before = board
+    spec joined_before = joined
     if not joined.union(meeting.first, meeting.second) { continue }
     from = meeting.mirror.setting
     flip = Flip { gap: meeting.mirror.gap, from, to: from.flipped() }
     board.set(flip.gap, flip.to)
+    proof flip_matches_union(start, tracing, meeting, board_before, joined_before, board, joined)
     flips.push(flip)
   }
 
+  proof nothing_is_left_to_join(start, tracing, meetings, board, joined)
   flips
 }
 
 // The meetings at unpinned mirrors, best first. Flat mirrors come last, so that as few as possible
 // are added to the ones that she placed.
 fn candidates(board: Board, tracing: Tracing) -> List<Meeting> {
+  claim are_candidates(board, tracing, result)
+
   unpinned = tracing.meetings(board).filter(meeting => not meeting.mirror.is_pinned)
   preferred = preferred_gaps(board, unpinned)
   unpinned.sorted_by(meeting => {

@@ -129,10 +129,41 @@ fn follow(board: Board, start: Stroke) -> Loop {
 // A mirror at which two different loops meet, with their indexes.
 pub data Meeting { mirror: Mirror, first: LoopIndex, second: LoopIndex }
 
+// The meeting has one of the board's mirrors, and the indexes of the loops that pass it.
+pub spec fn Tracing.has_meeting(self, board: Board, meeting: Meeting) -> Bool {
+  board.mirrors.get(meeting.mirror.gap) == meeting.mirror
+    and @loop_at.get(meeting.mirror.strands().0.corner()) == meeting.first
+    and @loop_at.get(meeting.mirror.strands().1.corner()) == meeting.second
+}
+
+// One loop passes this mirror twice.
+pub spec fn Tracing.meets_itself(self, mirror: Mirror) -> Bool {
+  mirror.gap.far_dot() is not none
+    and @loop_at.get(mirror.strands().0.corner()) == @loop_at.get(mirror.strands().1.corner())
+}
+
 // Finds every meeting on the board that was traced, in reading order.
 pub fn Tracing.meetings(self, board: Board) -> List<Meeting> {
+  claim every meeting in result {
+    @has_meeting(board, meeting) and meeting.first != meeting.second
+  }
+
+  claim every _, mirror in board.mirrors {
+    @meets_itself(mirror) or any meeting in result { meeting.mirror == mirror }
+  }
+
   var meetings = List<Meeting>()
   for _, mirror in board.mirrors {
+    invariant every meeting in meetings {
+      @has_meeting(board, meeting) and meeting.first != meeting.second
+    }
+
+    invariant every gap, earlier in board.mirrors {
+      _rest.has(gap)
+        or @meets_itself(earlier)
+        or any meeting in meetings { meeting.mirror == earlier }
+    }
+
     (one, other) = mirror.strands()
     (first, second) = (@loop_of(one), @loop_of(other))
     if first != second { meetings.push(Meeting { mirror, first, second }) }

@@ -1,0 +1,151 @@
+// Why the union-find keeps up with the real loops, and why nothing can be joined once it's done.
+
+part of joining
+
+spec fn are_joined(joined: UnionFind, first: Int, second: Int) -> Bool {
+  joined.smallest_in_set(first) == joined.smallest_in_set(second)
+}
+
+// Two of the original loops are in one set just when they're now parts of one loop.
+spec fn tracks_loops(joined: UnionFind, tracing: Tracing, board: Board) -> Bool {
+  every a, i in tracing.loop_at {
+    every b, j in tracing.loop_at { are_joined(joined, i, j) == on_one_loop(board, a, b) }
+  }
+}
+
+// So a mirror whose loops are still apart stands as it did at the start.
+spec fn flipped_only_where_joined(
+  joined: UnionFind,
+  tracing: Tracing,
+  start: Board,
+  board: Board,
+) -> Bool {
+  every meeting: Meeting {
+    if tracing.has_meeting(start, meeting)
+        and not are_joined(joined, meeting.first, meeting.second) {
+      board.mirrors.get(meeting.mirror.gap) == meeting.mirror
+    }
+  }
+}
+
+// These are all of the meetings at unpinned mirrors, in any order.
+spec fn are_candidates(board: Board, tracing: Tracing, meetings: [Meeting]) -> Bool {
+  (every meeting in meetings {
+    tracing.has_meeting(board, meeting) and not meeting.mirror.is_pinned
+  })
+    and every _, mirror in board.mirrors {
+      mirror.is_pinned
+        or tracing.meets_itself(mirror)
+        or any meeting in meetings { meeting.mirror == mirror }
+    }
+}
+
+proof fn flip_matches_union(
+  start: Board,
+  tracing: Tracing,
+  meeting: Meeting,
+  before: Board,
+  joined_before: UnionFind,
+  board: Board,
+  joined: UnionFind,
+) {
+  require tracing.labels(start),
+    tracing.has_meeting(start, meeting),
+    identical(before.dots, start.dots)
+  require tracks_loops(joined_before, tracing, before)
+  require flipped_only_where_joined(joined_before, tracing, start, before)
+  require not are_joined(joined_before, meeting.first, meeting.second)
+  require board.differs_only_at(before, meeting.mirror.gap)
+  require board.mirrors.get(meeting.mirror.gap)?.setting == meeting.mirror.setting.flipped()
+  require every i: Int {
+    every j: Int {
+      are_joined(joined, i, j)
+        == (are_joined(joined_before, i, j)
+          or (are_joined(joined_before, meeting.first, i)
+            and are_joined(joined_before, meeting.second, j))
+          or (are_joined(joined_before, meeting.second, i)
+            and are_joined(joined_before, meeting.first, j)))
+    }
+  }
+
+  claim joins_two_loops(before, board, meeting.mirror.gap)
+  claim tracks_loops(joined, tracing, board)
+  claim flipped_only_where_joined(joined, tracing, start, board)
+
+  flip_joins_two_loops(before, board, meeting.mirror)
+}
+
+// Any other setting of the unpinned mirrors only links strokes that are on one loop already.
+proof fn other_links_nothing_new(
+  start: Board,
+  tracing: Tracing,
+  meetings: [Meeting],
+  board: Board,
+  joined: UnionFind,
+  other: Board,
+  stroke: Stroke,
+) {
+  require tracing.labels(start), are_candidates(start, tracing, meetings)
+  require tracks_loops(joined, tracing, board)
+  require every meeting in meetings { are_joined(joined, meeting.first, meeting.second) }
+  require other.keeps_pins_of(start), start.dots.has(stroke.dot)
+  claim on_one_loop(board, stroke.corner(), other.partner(stroke).corner())
+
+  prove every s: Stroke {
+    if start.dots.has(s.dot) {
+      tracing.loop_at.get(s.corner()) == tracing.loop_at.get(start.partner(s).corner())
+    }
+  } by {
+    partners_pair_up(start, s)
+    partners_share_a_loop(start, s)
+  }
+
+  partners_pair_up(other, stroke)
+  if stroke.dot.gap(stroke.from) is some(gap)
+      and start.mirrors.get(gap) is some(mirror)
+      and not mirror.is_pinned {
+    (one, two) = mirror.strands()
+    strands_cover_their_gap(start, mirror, stroke)
+    strands_cover_their_gap(start, mirror, other.partner(stroke))
+    prove is_end(start, one, two, stroke) and is_end(start, one, two, other.partner(stroke))
+    prove are_joined(joined, tracing.loop_at[one.corner()], tracing.loop_at[two.corner()])
+  } else {
+    prove other.partner(stroke) == start.partner(stroke)
+  }
+}
+
+proof fn nothing_is_left_to_join(
+  start: Board,
+  tracing: Tracing,
+  meetings: [Meeting],
+  board: Board,
+  joined: UnionFind,
+) {
+  require tracing.labels(start), are_candidates(start, tracing, meetings)
+  require tracks_loops(joined, tracing, board)
+  require every meeting in meetings { are_joined(joined, meeting.first, meeting.second) }
+  claim is_fully_joined(start, board)
+
+  prove every other: Board {
+    every a: Corner {
+      every b: Corner {
+        if other.keeps_pins_of(start) and start.dots.has(a.dot) and on_one_loop(other, a, b) {
+          on_one_loop(board, a, b)
+        }
+      }
+    }
+  } by {
+    is_an_equivalence(board)
+    whole = corners_of(start).filter(corner => on_one_loop(board, a, corner))
+    prove every s: Stroke {
+      whole.has(s.corner()) == whole.has(other.partner(s).corner())
+    } by {
+      partners_pair_up(other, s)
+      if start.dots.has(s.dot) {
+        other_links_nothing_new(start, tracing, meetings, board, joined, other, s)
+      }
+    }
+
+    prove is_closed(other, whole) and whole.has(a)
+  }
+}
