@@ -1,8 +1,11 @@
 // Turns a grid of dots and mirrors into one unbroken kolam line.
 
 import ./src/board { Board, Design, Problem }
-import ./src/grid { Gap }
-import ./src/joining { Flip, join_loops }
+import ./src/grid { Corner, Gap }
+import ./src/joining {
+  Flip, after, cannot_be_joined, each_joins_two_loops, is_allowed, join_loops,
+  remaining_loops_cannot_be_joined,
+}
 import ./src/tracing { Loop, Tracing, is_drawing }
 
 must only panic explicitly
@@ -24,15 +27,59 @@ pub type Line =
   // in separate islands.
   | apart(loops: List<Loop>, blocking_pins: List<Gap>)
 
+spec fn Line.loops(self) -> [Loop] {
+  match self {
+    :one(strokes) => [strokes]
+    :apart(loops: left, ..) => left
+  }
+}
+
 // Flips unpinned mirrors until the design is one loop, or as few loops as it can be.
 export fn join(design: Design) -> Kolam fails Problem {
+  claim terminates
+  claim succeeds == design.is_valid()
+
+  // A pinned mirror never moves.
+  claim if succeeds {
+    every flip in result.flips {
+      every mirror in design.mirrors { not (mirror.is_pinned and mirror.gap == flip.gap) }
+    }
+  }
+
+  // A mirror is flipped only when that joins two loops.
+  claim if succeeds { each_joins_two_loops(Board.of(design), result.flips) }
+  claim if succeeds {
+    every flip in result.flips { is_allowed(Board.of(design), flip) }
+  }
+
+  // The line is closed, obeys the flipped mirrors, and passes each corner of each dot once.
+  claim if succeeds {
+    is_drawing(after(Board.of(design), result.flips), result.line.loops())
+  }
+
+  // Loops are left apart only if no setting of the unpinned mirrors could join any two of them.
+  claim if succeeds and result.line is :apart(loops: left, ..) {
+    left.size >= 2 and cannot_be_joined(Board.of(design), left)
+  }
+
   var board = Board.of(design)
+  spec start = board
   flips = join_loops(edit board)
-  Kolam { flips, line: line_of(board) }
+  line = line_of(board)
+  proof remaining_loops_cannot_be_joined(start, board, line.loops())
+  prove board.dots.has(design.dots[0])
+  Kolam { flips, line }
 }
 
 fn line_of(board: Board) -> Line {
+  claim is_drawing(board, result.loops())
+  claim if result is :apart(loops: left, ..) { left.size >= 2 or board.dots.is_empty() }
+
   tracing = Tracing.of(board)
+  prove every dot in board.dots {
+    tracing.loop_at.has(Corner { dot, is_east: true, is_south: true })
+  }
+
   if tracing.loops is [only] { return :one(only) }
   blocking_pins = tracing.meetings(board).map(meeting => meeting.mirror.gap)
   :apart(loops: tracing.loops, blocking_pins: blocking_pins)
@@ -40,6 +87,7 @@ fn line_of(board: Board) -> Line {
 
 // Returns the loops that a design makes as it stands, without flipping anything.
 export fn loops(design: Design) -> List<Loop> fails Problem {
+  claim terminates
   claim succeeds == design.is_valid()
   claim if succeeds { is_drawing(Board.of(design), result) }
 

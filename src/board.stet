@@ -133,6 +133,30 @@ pub proof fn partners_pair_up(board: Board, stroke: Stroke) {
 // The stroke that's drawn after this one.
 pub fn Board.next(self, stroke: Stroke) -> Stroke { @partner(stroke.reversed()) }
 
+// The hand never lifts. It goes straight on over a flat mirror, and is reflected by a standing one
+// or by the edge of the design. This is said in plain coordinates, as a check on `partner`.
+pub proof fn line_bounces_like_a_ball(board: Board, stroke: Stroke) {
+  spec next = board.next(stroke)
+  spec setting = if stroke.dot.gap(stroke.to) is some(gap)
+      and board.mirrors.get(gap) is some(mirror) {
+    mirror.setting
+  } else {
+    Setting.across
+  }
+
+  spec x = stroke.heading().0
+  spec y = stroke.heading().1
+
+  claim next.dot.middle_of(next.from) == stroke.dot.middle_of(stroke.to)
+  claim if setting == :flat {
+    next.heading() == (x, y)
+  } else if (setting == :across) == stroke.to.is_level() {
+    next.heading() == (x, -y)
+  } else {
+    next.heading() == (-x, y)
+  }
+}
+
 // A stroke from each of the two pieces of line that pass a mirror.
 pub fn Mirror.strands(self) -> (Stroke, Stroke) {
   require @gap.far_dot() is not none

@@ -96,3 +96,16 @@ pub fn Dot.strokes(self) -> [Stroke; 4] {
     Stroke { dot: self, from: :south, to: :west },
   ]
 }
+
+// The middle of one side of this dot's cell, in halves of a cell.
+pub spec fn Dot.middle_of(self, side: Side) -> (Int, Int) {
+  x = 2 * @column + Int(side == :east) - Int(side == :west)
+  y = 2 * @row + Int(side == :south) - Int(side == :north)
+  (x, y)
+}
+
+// How far east and south this stroke goes, in halves of a cell.
+pub spec fn Stroke.heading(self) -> (Int, Int) {
+  (start, end) = (@dot.middle_of(@from), @dot.middle_of(@to))
+  (end.0 - start.0, end.1 - start.1)
+}

@@ -10,7 +10,7 @@ import ./connection { corners_of, is_an_equivalence, is_closed, on_one_loop, par
 import ./grid { Corner, Gap, Stroke }
 import ./splicing { flip_joins_two_loops, is_end, joins_two_loops, strands_cover_their_gap }
 import ./symmetry { preferred_gaps }
-import ./tracing { Meeting, Tracing }
+import ./tracing { Loop, Meeting, Tracing, is_drawing, loop_is_whole, passes }
 
 part proofs/joining
 
@@ -46,6 +46,21 @@ pub spec fn is_fully_joined(start: Board, board: Board) -> Bool {
       every b: Corner {
         if other.keeps_pins_of(start) and start.dots.has(a.dot) and on_one_loop(other, a, b) {
           on_one_loop(board, a, b)
+        }
+      }
+    }
+  }
+}
+
+// However `start`'s unpinned mirrors are set, no loop has a stroke from two of these.
+pub spec fn cannot_be_joined(start: Board, loops: [Loop]) -> Bool {
+  every other: Board {
+    every i in 0..loops.size {
+      every j in 0..i {
+        every a in loops[i] {
+          every b in loops[j] {
+            not (other.keeps_pins_of(start) and on_one_loop(other, a.corner(), b.corner()))
+          }
         }
       }
     }

@@ -111,18 +111,24 @@ fn add_loop(
 
 // Follows the line until it's back at `start`.
 fn follow(board: Board, start: Stroke) -> Loop {
+  proved require board.dots.has(start.dot)
+  claim terminates
   claim is_loop(board, result) and result[0] == start
   claim result.all_distinct(stroke => stroke.corner())
 
   var strokes: Loop = [start]
+  proof path_fits_the_board(board, strokes)
   loop {
     invariant strokes.size > 0 and strokes[0] == start and is_path(board, strokes)
     invariant strokes.all_distinct(stroke => stroke.corner())
+    invariant strokes.size <= corners_of(board).size()
+    decreases corners_of(board).size() - strokes.size
 
     next = board.next(strokes[strokes.size - 1])
     if next == start { return strokes }
     proof path_goes_somewhere_new(board, strokes)
     strokes.push(next)
+    proof path_fits_the_board(board, strokes)
   }
 }
 

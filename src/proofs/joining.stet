@@ -149,3 +149,33 @@ proof fn nothing_is_left_to_join(
     prove is_closed(other, whole) and whole.has(a)
   }
 }
+
+proof fn drawn_loops_are_apart(board: Board, loops: [Loop], i: Int, j: Int, a: Stroke, b: Stroke) {
+  require is_drawing(board, loops), 0 <= j < i < loops.size, loops[i].has(a), loops[j].has(b)
+  claim board.dots.has(a.dot) and not on_one_loop(board, a.corner(), b.corner())
+
+  prove passes(loops[i], loops[i][0].corner())
+    and passes(loops[i], a.corner())
+    and passes(loops[j], b.corner())
+
+  is_an_equivalence(board)
+  loop_is_whole(board, loops[i], a.corner())
+  loop_is_whole(board, loops[i], b.corner())
+}
+
+pub proof fn remaining_loops_cannot_be_joined(start: Board, board: Board, loops: [Loop]) {
+  require is_fully_joined(start, board), identical(board.dots, start.dots), is_drawing(board, loops)
+  claim cannot_be_joined(start, loops)
+
+  prove every i in 0..loops.size {
+    every j in 0..i {
+      every a in loops[i] {
+        every b in loops[j] {
+          board.dots.has(a.dot) and not on_one_loop(board, a.corner(), b.corner())
+        }
+      }
+    }
+  } by {
+    drawn_loops_are_apart(board, loops, i, j, a, b)
+  }
+}

@@ -69,6 +69,18 @@ proof fn path_stays_on_its_loop(board: Board, strokes: [Stroke], at: Int) {
   }
 }
 
+proof fn path_fits_the_board(board: Board, strokes: [Stroke]) {
+  require strokes.size > 0, is_path(board, strokes), strokes.all_distinct(s => s.corner())
+  require board.dots.has(strokes[0].dot)
+  claim strokes.size <= corners_of(board).size()
+
+  prove every at in 0..strokes.size { corners_of(board).has(strokes[at].corner()) } by {
+    path_stays_on_its_loop(board, strokes, at)
+  }
+
+  pigeonhole(strokes, s => s.corner(), corners_of(board).keys())
+}
+
 // A loop passes exactly the corners that are on one loop with its start.
 pub proof fn loop_is_whole(board: Board, strokes: [Stroke], corner: Corner) {
   require is_loop(board, strokes), board.dots.has(strokes[0].dot)
