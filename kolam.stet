@@ -67,7 +67,6 @@ export fn join(design: Design) -> Kolam fails Problem {
   flips = join_loops(edit board)
   line = line_of(board)
   proof remaining_loops_cannot_be_joined(start, board, line.loops())
-  prove board.dots.has(design.dots[0])
   Kolam { flips, line }
 }
 

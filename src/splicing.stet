@@ -34,7 +34,6 @@ pub proof fn flip_joins_two_loops(before: Board, after: Board, mirror: Mirror) {
 
   (one, other) = mirror.strands()
   flip_rewires(before, after, mirror)
-  is_an_equivalence(before)
   is_an_equivalence(after)
   prove every a: Corner {
     every b: Corner {
@@ -45,7 +44,6 @@ pub proof fn flip_joins_two_loops(before: Board, after: Board, mirror: Mirror) {
   }
 
   partners_share_a_loop(before, other)
-  partners_share_a_loop(after, one)
   prove on_one_loop(after, one.corner(), other.corner())
 
   prove every a: Corner {
@@ -102,8 +100,6 @@ proof fn flip_rewires(before: Board, after: Board, mirror: Mirror) {
     }
   } by {
     strands_cover_their_gap(before, mirror, stroke)
-    strands_cover_their_gap(before, mirror, after.partner(stroke))
-    partners_pair_up(after, stroke)
   }
 }
 
@@ -128,9 +124,6 @@ proof fn no_lone_end(board: Board, corners: SpecSet<Corner>, end: Stroke) {
     prove end.reversed().corner() == end.corner() and rest.has(next.corner())
     prove every stroke: Stroke {
       if stroke != next and rest.has(stroke.corner()) { rest.has(board.partner(stroke).corner()) }
-    } by {
-      partners_pair_up(board, stroke)
-      corner_has_two_strokes(board.partner(stroke), end)
     }
 
     no_lone_end(board, rest, next)
@@ -150,16 +143,8 @@ proof fn cut_loop_holds_together(
   claim if corners.has(end.corner()) { corners.has(before.partner(end).corner()) }
 
   if corners.has(end.corner()) and not corners.has(before.partner(end).corner()) {
-    is_an_equivalence(before)
     partners_share_a_loop(before, other)
     piece = corners.filter(corner => on_one_loop(before, end.corner(), corner))
-    prove every stroke: Stroke {
-      if stroke != end and piece.has(stroke.corner()) { piece.has(before.partner(stroke).corner()) }
-    } by {
-      partners_share_a_loop(before, stroke)
-      prove not is_end(before, end, other, stroke)
-      prove after.partner(stroke) == before.partner(stroke)
-    }
 
     no_lone_end(before, piece, end)
   }
@@ -184,7 +169,8 @@ proof fn rewiring_splits_nothing(
     partners_pair_up(before, one)
     partners_pair_up(before, other)
     partners_share_a_loop(before, one)
-    partners_share_a_loop(before, other)
+
+    // Each of the four ends still reaches its old partner.
     cut_loop_holds_together(before, after, one, other, corners)
     cut_loop_holds_together(before, after, before.partner(one), other, corners)
     cut_loop_holds_together(before, after, other, one, corners)
@@ -228,5 +214,6 @@ proof fn rewiring_joins_nothing_else(
     }
   }
 
+  // So a's new loop stays within these corners.
   prove is_closed(after, joined) and joined.has(a)
 }

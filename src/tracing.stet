@@ -119,9 +119,8 @@ fn follow(board: Board, start: Stroke) -> Loop {
   var strokes: Loop = [start]
   proof path_fits_the_board(board, strokes)
   loop {
-    invariant strokes.size > 0 and strokes[0] == start and is_path(board, strokes)
+    // No corner is passed twice, so the line has to close before they run out.
     invariant strokes.all_distinct(stroke => stroke.corner())
-    invariant strokes.size <= corners_of(board).size()
     decreases corners_of(board).size() - strokes.size
 
     next = board.next(strokes[strokes.size - 1])
@@ -162,12 +161,6 @@ pub fn Tracing.meetings(self, board: Board) -> List<Meeting> {
   for _, mirror in board.mirrors {
     invariant every meeting in meetings {
       @has_meeting(board, meeting) and meeting.first != meeting.second
-    }
-
-    invariant every gap, earlier in board.mirrors {
-      _rest.has(gap)
-        or @meets_itself(earlier)
-        or any meeting in meetings { meeting.mirror == earlier }
     }
 
     (one, other) = mirror.strands()

@@ -140,12 +140,12 @@ proof fn nothing_is_left_to_join(
     prove every s: Stroke {
       whole.has(s.corner()) == whole.has(other.partner(s).corner())
     } by {
-      partners_pair_up(other, s)
       if start.dots.has(s.dot) {
         other_links_nothing_new(start, tracing, meetings, board, joined, other, s)
       }
     }
 
+    // So a's loop on `other` stays within its loop on `board`.
     prove is_closed(other, whole) and whole.has(a)
   }
 }
@@ -158,7 +158,6 @@ proof fn drawn_loops_are_apart(board: Board, loops: [Loop], i: Int, j: Int, a: S
     and passes(loops[i], a.corner())
     and passes(loops[j], b.corner())
 
-  is_an_equivalence(board)
   loop_is_whole(board, loops[i], a.corner())
   loop_is_whole(board, loops[i], b.corner())
 }

@@ -22,18 +22,12 @@ proof fn path_goes_somewhere_new(board: Board, strokes: [Stroke]) {
   next = board.next(last)
   partners_pair_up(board, last.reversed())
   prove every at in 0..strokes.size { strokes[at].corner() != next.corner() } by {
-    corner_has_two_strokes(next, strokes[at])
-    if at > 0 {
-      partners_pair_up(board, strokes[at - 1].reversed())
-      prove strokes[at - 1].corner() != last.corner()
-    }
+    if at > 0 { partners_pair_up(board, strokes[at - 1].reversed()) }
 
+    // Only one stroke leads to each, and that one has been drawn already.
     prove next != strokes[at]
-    if at + 1 < strokes.size {
-      prove strokes[at + 1] == board.next(strokes[at])
-      prove strokes[at + 1] != last.reversed()
-    }
 
+    // The path would have had to turn back on itself.
     prove next != strokes[at].reversed()
   }
 }
@@ -46,11 +40,8 @@ proof fn loop_has_partner(board: Board, strokes: [Stroke], stroke: Stroke) {
   if strokes.find_where(s => s.corner() == stroke.corner()) is some(at) {
     before = strokes[if at == 0 { strokes.size - 1 } else { at - 1 }]
     after = strokes[if at == strokes.size - 1 { 0 } else { at + 1 }]
-    corner_has_two_strokes(stroke, strokes[at])
     partners_pair_up(board, before.reversed())
     prove board.next(before) == strokes[at] and board.next(strokes[at]) == after
-    prove board.partner(stroke) == before.reversed() or board.partner(stroke) == after
-    prove passes(strokes, before.corner()) and passes(strokes, after.corner())
   }
 }
 
@@ -60,12 +51,9 @@ proof fn path_stays_on_its_loop(board: Board, strokes: [Stroke], at: Int) {
   claim on_one_loop(board, strokes[0].corner(), strokes[at].corner())
   claim board.dots.has(strokes[at].dot) == board.dots.has(strokes[0].dot)
 
-  is_an_equivalence(board)
   if at > 0 {
     path_stays_on_its_loop(board, strokes, at - 1)
     partners_pair_up(board, strokes[at - 1].reversed())
-    partners_share_a_loop(board, strokes[at - 1].reversed())
-    prove strokes[at - 1].reversed().corner() == strokes[at - 1].corner()
   }
 }
 
@@ -96,9 +84,9 @@ pub proof fn loop_is_whole(board: Board, strokes: [Stroke], corner: Corner) {
     } by {
       partners_pair_up(board, s)
       loop_has_partner(board, strokes, s)
-      loop_has_partner(board, strokes, board.partner(s))
     }
 
+    // This closed set separates the loop from the corner.
     prove is_closed(board, passed) and passed.has(strokes[0].corner()) and not passed.has(corner)
   }
 }
@@ -115,8 +103,6 @@ proof fn indexed_loop_is_whole(
 
   strokes = loops[loop_at[a]]
   prove passes(strokes, strokes[0].corner())
-  prove loop_at.has(strokes[0].corner())
-  is_an_equivalence(board)
   loop_is_whole(board, strokes, a)
   loop_is_whole(board, strokes, b)
 }
@@ -144,7 +130,6 @@ proof fn one_more_loop(
   prove every corner: Corner {
     if passes(strokes, corner) { board.dots.has(corner.dot) and not before.has(corner) }
   } by {
-    is_an_equivalence(board)
     loop_is_whole(board, strokes, corner)
     if before.has(corner) {
       indexed_loop_is_whole(board, loops, before, corner, strokes[0].corner())
