@@ -3,3 +3,8 @@
 pub mod editor;
 pub mod sketch;
 pub mod svg;
+
+/// Runs the example in the library's README as a test.
+#[cfg(doctest)]
+#[doc = include_str!("../../../README.md")]
+struct Readme;
