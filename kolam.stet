@@ -48,6 +48,8 @@ export fn join(design: Design) -> Kolam fails Problem {
 
   // A mirror is flipped only when that joins two loops.
   claim if succeeds { each_joins_two_loops(Board.of(design), result.flips) }
+
+  // A standing mirror makes a quarter turn, and a flat one is stood up like a wall.
   claim if succeeds {
     every flip in result.flips { is_allowed(Board.of(design), flip) }
   }

@@ -55,6 +55,16 @@ test "a wall between two dots is turned" {
   expect kolam.line == :one(loops(sketch(["o-o"]))[0])
 }
 
+test "a crossing is stood up like a wall" {
+  expect join(sketch(["oxo", "x x", "o o"])).flips
+    == [Flip { gap: :east_of(dot_at(0, 1)), from: :flat, to: :across }]
+}
+
+test "a mirror that points from dot to dot is turned into a wall" {
+  expect join(sketch(["o=o", "! !", "o-o"])).flips
+    == [Flip { gap: :east_of(dot_at(0, 1)), from: :along, to: :across }]
+}
+
 test "her own mirror is turned before a new one is added" {
   expect join(sketch(["o o", "- -", "o o"])).flips.map(flip => flip.from) == [:across]
   expect join(sketch(["o o", "= =", "o|o"])).flips.map(flip => flip.from) == [:across]

@@ -33,10 +33,13 @@ pub spec fn each_joins_two_loops(board: Board, flips: [Flip]) -> Bool {
     and joins_two_loops(after(board, earlier), after(board, flips), last.gap)
 }
 
-// The flip is of an unpinned mirror, says how the board had it, and leaves it standing.
+// The flip is of an unpinned mirror, and says how the board had it. It gives a standing mirror a
+// quarter turn, or stands a flat one up like a wall. This doesn't call `flipped`, which it checks.
 pub spec fn is_allowed(board: Board, flip: Flip) -> Bool {
   mirror = board.mirrors.get(flip.gap) else return false
-  not mirror.is_pinned and flip.from == mirror.setting and flip.to != :flat
+  not mirror.is_pinned
+    and flip.from == mirror.setting
+    and (flip.from, flip.to) is (:across, :along) | (:along, :across) | (:flat, :across)
 }
 
 // Whatever could be joined by setting `start`'s unpinned mirrors is joined on `board`.
