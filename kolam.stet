@@ -46,22 +46,26 @@ export fn join(design: Design) -> Kolam fails Problem {
     }
   }
 
+  // The claims below speak of her design as a board. This one says that there always is one, so
+  // that they leave out no call and assume nothing.
+  claim if succeeds { Board.of(design) returns _ }
+
   // A mirror is flipped only when that joins two loops.
-  claim if succeeds { each_joins_two_loops(Board.of(design), result.flips) }
+  claim if succeeds and Board.of(design) returns given { each_joins_two_loops(given, result.flips) }
 
   // A standing mirror makes a quarter turn, and a flat one is stood up like a wall.
-  claim if succeeds {
-    every flip in result.flips { is_allowed(Board.of(design), flip) }
+  claim if succeeds and Board.of(design) returns given {
+    every flip in result.flips { is_allowed(given, flip) }
   }
 
   // The line is closed, obeys the flipped mirrors, and passes each corner of each dot once.
-  claim if succeeds {
-    is_drawing(after(Board.of(design), result.flips), result.line.loops())
+  claim if succeeds and Board.of(design) returns given {
+    is_drawing(after(given, result.flips), result.line.loops())
   }
 
   // Loops are left apart only if no setting of the unpinned mirrors could join any two of them.
-  claim if succeeds and result.line is :apart(loops: left, ..) {
-    left.size >= 2 and cannot_be_joined(Board.of(design), left)
+  claim if succeeds and Board.of(design) returns given and result.line is :apart(loops: left, ..) {
+    left.size >= 2 and cannot_be_joined(given, left)
   }
 
   var board = Board.of(design)

@@ -66,6 +66,8 @@ pub spec fn Board.shows(self, design: Design) -> Bool {
 }
 
 pub fn Board.of(design: Design) -> Board fails Problem {
+  claim terminates
+  claim never panics
   claim succeeds == design.is_valid()
   claim if succeeds { result.shows(design) }
 
