@@ -6,7 +6,7 @@ import ./src/joining {
   Flip, after, cannot_be_joined, each_joins_two_loops, is_allowed, join_loops,
   remaining_loops_cannot_be_joined,
 }
-import ./src/tracing { Loop, Tracing, is_drawing }
+import ./src/tracing { Loop, Tracing, is_drawing, too_many_loops }
 
 must only panic explicitly
 
@@ -37,6 +37,7 @@ spec fn Line.loops(self) -> [Loop] {
 // Flips unpinned mirrors until the design is one loop, or as few loops as it can be.
 export fn join(design: Design) -> Kolam fails Problem {
   claim terminates
+  claim never panics except [too_many_loops]
   claim succeeds == design.is_valid()
 
   // A pinned mirror never moves.
@@ -93,6 +94,7 @@ fn line_of(board: Board) -> Line {
 // Returns the loops that a design makes as it stands, without flipping anything.
 export fn loops(design: Design) -> List<Loop> fails Problem {
   claim terminates
+  claim never panics except [too_many_loops]
   claim succeeds == design.is_valid()
   claim if succeeds { is_drawing(Board.of(design), result) }
 

@@ -106,6 +106,7 @@ pub fn join_loops(edit board: Board) -> List<Flip> {
 // The meetings at unpinned mirrors, best first. Flat mirrors come last, so that as few as possible
 // are added to the ones that she placed.
 fn candidates(board: Board, tracing: Tracing) -> List<Meeting> {
+  proved require tracing.labels(board)
   claim are_candidates(board, tracing, result)
 
   unpinned = tracing.meetings(board).filter(meeting => not meeting.mirror.is_pinned)

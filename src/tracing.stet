@@ -94,7 +94,7 @@ fn add_loop(
   claim every corner, _ in old loop_at { loop_at.has(corner) }
 
   if loop_at.has(start.corner()) { return }
-  index = LoopIndex.of(loops.size) else panic("memory runs out long before 2^32 loops")
+  index = LoopIndex.of(loops.size) else too_many_loops()
   strokes = follow(board, start)
   for at, stroke in strokes {
     invariant every corner: Corner {
@@ -108,6 +108,9 @@ fn add_loop(
   proof one_more_loop(board, loops, old loop_at, strokes, loop_at)
   loops.push(strokes)
 }
+
+// This is the only panic that a call can reach, so it has a name for the claims to use.
+pub fn too_many_loops() -> never { panic("memory runs out long before 2^32 loops") }
 
 // Follows the line until it's back at `start`.
 fn follow(board: Board, start: Stroke) -> Loop {
@@ -149,6 +152,7 @@ pub spec fn Tracing.meets_itself(self, mirror: Mirror) -> Bool {
 
 // Finds every meeting on the board that was traced, in reading order.
 pub fn Tracing.meetings(self, board: Board) -> List<Meeting> {
+  proved require @labels(board)
   claim every meeting in result {
     @has_meeting(board, meeting) and meeting.first != meeting.second
   }
@@ -172,5 +176,7 @@ pub fn Tracing.meetings(self, board: Board) -> List<Meeting> {
 }
 
 fn Tracing.loop_of(self, stroke: Stroke) -> LoopIndex {
-  @loop_at.get(stroke.corner()) else panic("every corner of the board was traced")
+  proved require @loop_at.has(stroke.corner())
+
+  @loop_at[stroke.corner()]
 }
