@@ -109,3 +109,33 @@ pub spec fn Stroke.heading(self) -> (Int, Int) {
   (start, end) = (@dot.middle_of(@from), @dot.middle_of(@to))
   (end.0 - start.0, end.1 - start.1)
 }
+
+// The middle of this gap, in halves of a cell.
+pub spec fn Gap.middle(self) -> (Int, Int) {
+  match self {
+    :east_of(dot) => (2 * dot.column + 1, 2 * dot.row)
+    :south_of(dot) => (2 * dot.column, 2 * dot.row + 1)
+  }
+}
+
+// The code and the claims find neighbors and gaps with the same helpers, so a slip in one would
+// change both. This lemma and the next two check those helpers against plain coordinates.
+pub proof fn gap_is_at_its_side(dot: Dot, side: Side, gap: Gap) {
+  claim (dot.gap(side) == gap) == (dot.middle_of(side) == gap.middle())
+}
+
+// A gap's two dots are side by side, and it's halfway between them.
+pub proof fn gap_is_between_its_dots(gap: Gap, a: Dot, b: Dot) {
+  spec step = (b.column - a.column, b.row - a.row)
+  claim (gap.dot() == a and gap.far_dot() == b)
+    == (step is (1, 0) | (0, 1) and gap.middle() == (a.column + b.column, a.row + b.row))
+}
+
+// The middle of a stroke is a quarter of a cell from its dot each way, toward the corner it cuts.
+pub proof fn stroke_cuts_its_corner(stroke: Stroke) {
+  spec start = stroke.dot.middle_of(stroke.from)
+  spec end = stroke.dot.middle_of(stroke.to)
+  spec corner = stroke.corner()
+  claim start.0 + end.0 == 4 * corner.dot.column + if corner.is_east { 1 } else { -1 }
+  claim start.1 + end.1 == 4 * corner.dot.row + if corner.is_south { 1 } else { -1 }
+}
