@@ -1,7 +1,8 @@
 // Turns a grid of dots and mirrors into one unbroken kolam line.
 
 import ./src/board { Board, Design, Problem }
-import ./src/grid { Corner, Gap }
+import ./src/enclosing { drawing_goes_around_its_dots, goes_around }
+import ./src/grid { Corner, Dot, Gap }
 import ./src/joining {
   Flip, after, cannot_be_joined, each_joins_two_loops, is_allowed, join_loops,
   remaining_loops_cannot_be_joined,
@@ -64,6 +65,17 @@ export fn join(design: Design) -> Kolam fails Problem {
     is_drawing(after(given, result.flips), result.line.loops())
   }
 
+  // One line has every dot inside it, and no empty place. If loops remain, each dot is inside one.
+  claim if succeeds and result.line is :one(strokes) {
+    every dot: Dot { goes_around(strokes, dot) == design.dots.has(dot) }
+  }
+
+  claim if succeeds {
+    every dot in design.dots {
+      any strokes in result.line.loops() { goes_around(strokes, dot) }
+    }
+  }
+
   // Loops are left apart only if no setting of the unpinned mirrors could join any two of them.
   claim if succeeds and Board.of(design) returns given and result.line is :apart(loops: left, ..) {
     left.size >= 2 and cannot_be_joined(given, left)
@@ -74,6 +86,7 @@ export fn join(design: Design) -> Kolam fails Problem {
   flips = join_loops(edit board)
   line = line_of(board)
   proof remaining_loops_cannot_be_joined(start, board, line.loops())
+  proof drawing_goes_around_its_dots(board, line.loops())
   Kolam { flips, line }
 }
 

@@ -112,6 +112,19 @@ test "a single line has every dot inside it" (seed: u64) {
   expect not encloses(line, dot_at(-1, 0))
 }
 
+test "each dot is inside one of the loops that remain" (seed: u64) {
+  design = random_design(seed)
+  left = join(design).loops()
+  expect design.dots.all(dot => left.any(line => encloses(line, dot)))
+}
+
+test "the line around a ring of dots leaves out the hole" {
+  kolam = join(sketch(["o o o", "", "o   o", "", "o o o"]))
+  expect kolam.line is :one(line)
+    and encloses(line, dot_at(0, 1))
+    and not encloses(line, dot_at(1, 1))
+}
+
 test "no setting makes fewer loops, or as few with fewer mirrors added" (seed: u64) {
   set_time_limit(120s)
   design = random_design(seed, 3, 2)
