@@ -1,5 +1,8 @@
 // Turns a grid of dots and mirrors into one unbroken kolam line.
 
+import ./src/blocking {
+  are_where_loops_meet, keep_apart, loops_meet_only_at_blocking_pins, would_join_two_loops,
+}
 import ./src/board { Board, Design, Problem }
 import ./src/enclosing { drawing_goes_around_its_dots, goes_around }
 import ./src/grid { Corner, Dot, Gap }
@@ -81,18 +84,41 @@ export fn join(design: Design) -> Kolam fails Problem {
     left.size >= 2 and cannot_be_joined(given, left)
   }
 
+  // Each blocking pin is one of her pins, and is listed once.
+  claim if succeeds and result.line is :apart(loops: _, blocking_pins: pins) {
+    pins.all_distinct(gap => gap) and every gap in pins {
+      any mirror in design.mirrors { mirror.gap == gap and mirror.is_pinned }
+    }
+  }
+
+  // They're just the mirrors that would still join two loops, and they alone keep the loops apart.
+  claim if succeeds
+      and Board.of(design) returns given
+      and result.line is :apart(loops: left, blocking_pins: pins) {
+    keep_apart(after(given, result.flips), pins, left) and every gap: Gap {
+      pins.has(gap) == would_join_two_loops(after(given, result.flips), gap)
+    }
+  }
+
   var board = Board.of(design)
   spec start = board
   flips = join_loops(edit board)
   line = line_of(board)
   proof remaining_loops_cannot_be_joined(start, board, line.loops())
   proof drawing_goes_around_its_dots(board, line.loops())
+  proof if line is :apart(loops: left, blocking_pins: pins) {
+    loops_meet_only_at_blocking_pins(start, board, pins, left)
+  }
+
   Kolam { flips, line }
 }
 
 fn line_of(board: Board) -> Line {
   claim is_drawing(board, result.loops())
   claim if result is :apart(loops: left, ..) { left.size >= 2 or board.dots.is_empty() }
+  claim if result is :apart(loops: _, blocking_pins: pins) {
+    pins.all_distinct(gap => gap) and are_where_loops_meet(board, pins)
+  }
 
   tracing = Tracing.of(board)
   prove every dot in board.dots {

@@ -77,12 +77,14 @@ pub fn join_loops(edit board: Board) -> List<Flip> {
   claim every flip in result { is_allowed(start, flip) }
   claim each_joins_two_loops(start, result)
   claim is_fully_joined(start, board)
+  claim board.keeps_pins_of(start)
 
   tracing = Tracing.of(board)
   meetings = candidates(board, tracing)
   var flips = List<Flip>(), joined = UnionFind.new()
   for at, meeting in meetings {
     invariant identical(board, after(start, flips)) and identical(board.dots, start.dots)
+    invariant board.keeps_pins_of(start)
     invariant every flip in flips { is_allowed(start, flip) }
     invariant each_joins_two_loops(start, flips)
     invariant tracks_loops(joined, tracing, board)

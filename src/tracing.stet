@@ -161,8 +161,12 @@ pub fn Tracing.meetings(self, board: Board) -> List<Meeting> {
     @meets_itself(mirror) or any meeting in result { meeting.mirror == mirror }
   }
 
+  claim result.all_distinct(meeting => meeting.mirror.gap)
+
   var meetings = List<Meeting>()
   for _, mirror in board.mirrors {
+    invariant meetings.all_distinct(meeting => meeting.mirror.gap)
+    invariant every meeting in meetings { not _rest.has(meeting.mirror.gap) }
     invariant every meeting in meetings {
       @has_meeting(board, meeting) and meeting.first != meeting.second
     }

@@ -150,7 +150,14 @@ proof fn nothing_is_left_to_join(
   }
 }
 
-proof fn drawn_loops_are_apart(board: Board, loops: [Loop], i: Int, j: Int, a: Stroke, b: Stroke) {
+pub proof fn drawn_loops_are_apart(
+  board: Board,
+  loops: [Loop],
+  i: Int,
+  j: Int,
+  a: Stroke,
+  b: Stroke,
+) {
   require is_drawing(board, loops), 0 <= j < i < loops.size, loops[i].has(a), loops[j].has(b)
   claim board.dots.has(a.dot) and not on_one_loop(board, a.corner(), b.corner())
 
