@@ -7,7 +7,7 @@ import ./src/board { Board, Design, Problem }
 import ./src/enclosing { drawing_goes_around_its_dots, goes_around }
 import ./src/grid { Corner, Dot, Gap }
 import ./src/joining {
-  Flip, after, cannot_be_joined, each_joins_two_loops, is_allowed, join_loops,
+  Flip, after, cannot_be_joined, each_joins_two_loops, is_allowed, join_loops, needs_standing_up,
   remaining_loops_cannot_be_joined,
 }
 import ./src/tracing { Loop, Tracing, is_drawing, too_many_loops }
@@ -61,6 +61,11 @@ export fn join(design: Design) -> Kolam fails Problem {
   // A standing mirror makes a quarter turn, and a flat one is stood up like a wall.
   claim if succeeds and Board.of(design) returns given {
     every flip in result.flips { is_allowed(given, flip) }
+  }
+
+  // No answer that joins as much stands up fewer flat mirrors.
+  claim if succeeds and Board.of(design) returns given {
+    needs_standing_up(given, result.flips.count(flip => flip.from == :flat))
   }
 
   // The line is closed, obeys the flipped mirrors, and passes each corner of each dot once.

@@ -7,12 +7,16 @@
 import graph { UnionFind }
 import ./board { Board, Setting, partners_pair_up }
 import ./connection { corners_of, is_an_equivalence, is_closed, on_one_loop, partners_share_a_loop }
+import ./forest {
+  connecting_as_much_takes_as_many_joins, connects, each_meeting_is_connected,
+  each_meeting_joins_at_most_once, join_count, root,
+}
 import ./grid { Corner, Gap, Stroke }
 import ./splicing { flip_joins_two_loops, is_end, joins_two_loops, strands_cover_their_gap }
 import ./symmetry { preferred_gaps }
 import ./tracing { Loop, Meeting, Tracing, is_drawing, loop_is_whole, passes }
 
-part proofs/joining
+part proofs/fewest, proofs/joining
 
 must only panic explicitly
 
@@ -70,6 +74,22 @@ pub spec fn cannot_be_joined(start: Board, loops: [Loop]) -> Bool {
   }
 }
 
+// The gaps whose mirrors are flat on `start`, and standing on `other`.
+spec fn stood_up(start: Board, other: Board) -> [Gap] {
+  start.mirrors.keys().filter(gap => {
+    start.mirrors.get(gap)?.setting == :flat and other.mirrors.get(gap)?.setting != :flat
+  })
+}
+
+// No setting of `start`'s unpinned mirrors joins all that can be joined with fewer stood up.
+pub spec fn needs_standing_up(start: Board, count: Int) -> Bool {
+  every other: Board {
+    if other.keeps_pins_of(start) and is_fully_joined(start, other) {
+      count <= stood_up(start, other).size
+    }
+  }
+}
+
 // Flips mirrors until no two loops meet at an unpinned one, and returns the flips in order.
 pub fn join_loops(edit board: Board) -> List<Flip> {
   spec start = old board
@@ -78,6 +98,7 @@ pub fn join_loops(edit board: Board) -> List<Flip> {
   claim each_joins_two_loops(start, result)
   claim is_fully_joined(start, board)
   claim board.keeps_pins_of(start)
+  claim needs_standing_up(start, result.count(flip => flip.from == :flat))
 
   tracing = Tracing.of(board)
   meetings = candidates(board, tracing)
@@ -90,6 +111,8 @@ pub fn join_loops(edit board: Board) -> List<Flip> {
     invariant tracks_loops(joined, tracing, board)
     invariant flipped_only_where_joined(joined, tracing, start, board)
     invariant every earlier in meetings[..at] { are_joined(joined, earlier.first, earlier.second) }
+    invariant every index: Int { joined.smallest_in_set(index) == root(meetings[..at], index) }
+    invariant flips.count(flip => flip.from == :flat) == flat_joins(meetings, at)
 
     spec board_before = board
     spec joined_before = joined
@@ -102,6 +125,7 @@ pub fn join_loops(edit board: Board) -> List<Flip> {
   }
 
   proof nothing_is_left_to_join(start, tracing, meetings, board, joined)
+  proof fewest_are_stood_up(start, tracing, meetings, board, joined)
   flips
 }
 
@@ -110,6 +134,7 @@ pub fn join_loops(edit board: Board) -> List<Flip> {
 fn candidates(board: Board, tracing: Tracing) -> List<Meeting> {
   proved require tracing.labels(board)
   claim are_candidates(board, tracing, result)
+  claim are_in_order(result)
 
   unpinned = tracing.meetings(board).filter(meeting => not meeting.mirror.is_pinned)
   preferred = preferred_gaps(board, unpinned)
