@@ -22,7 +22,8 @@
   dots. No mirror is taken away, and as few as possible are added.
 - If one line is impossible, the loops that can be joined still are.
 - A design with no dots, a mirror without a dot on each side, or two different mirrors in one gap is
-  refused. A dot or a mirror that's simply listed twice counts once.
+  refused. Of several faulty gaps, the refusal names the one whose dot comes first in reading order,
+  east before south. A dot or a mirror that's simply listed twice counts once.
 - The first loop starts at the west of the first dot in reading order, and sets off clockwise. The
   order in which dots and mirrors are listed changes nothing.
 - Among equally good flips, those that keep the design's symmetry are favored, and then those near

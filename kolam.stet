@@ -43,6 +43,7 @@ export fn join(design: Design) -> Kolam fails Problem {
   claim terminates
   claim never panics except [too_many_loops]
   claim succeeds == design.is_valid()
+  claim if fails Problem(problem) { design.has_first(problem) }
 
   // A pinned mirror never moves.
   claim if succeeds {
@@ -140,6 +141,7 @@ export fn loops(design: Design) -> List<Loop> fails Problem {
   claim terminates
   claim never panics except [too_many_loops]
   claim succeeds == design.is_valid()
+  claim if fails Problem(problem) { design.has_first(problem) }
   claim if succeeds { is_drawing(Board.of(design), result) }
 
   Tracing.of(Board.of(design)).loops

@@ -56,6 +56,35 @@ pub spec fn Design.is_valid(self) -> Bool {
   }
 }
 
+// The problem is true of the design, and no gap that comes before the one it names is at fault.
+pub spec fn Design.has_first(self, problem: Problem) -> Bool {
+  match problem {
+    :no_dots => @dots.is_empty()
+    :stray_mirror(gap) => @has_stray_at(gap) and @is_sound_before(gap)
+    :conflicting_mirrors(gap) =>
+      @has_conflict_at(gap) and not @has_stray_at(gap) and @is_sound_before(gap)
+  }
+}
+
+spec fn Design.is_sound_before(self, gap: Gap) -> Bool {
+  @dots.size > 0 and every other: Gap {
+    if other.reading_order() < gap.reading_order() {
+      not @has_stray_at(other) and not @has_conflict_at(other)
+    }
+  }
+}
+
+spec fn Design.has_stray_at(self, gap: Gap) -> Bool {
+  (any mirror in @mirrors { mirror.gap == gap })
+    and not (@dots.has(gap.dot()) and gap.far_dot() is some(dot) and @dots.has(dot))
+}
+
+spec fn Design.has_conflict_at(self, gap: Gap) -> Bool {
+  any one in @mirrors {
+    any other in @mirrors { one.gap == gap and other.gap == gap and one != other }
+  }
+}
+
 // The board has the design's dots and mirrors, and its other mirrors are flat and unpinned.
 pub spec fn Board.shows(self, design: Design) -> Bool {
   (every dot: Dot { @dots.has(dot) == design.dots.has(dot) })
@@ -69,25 +98,12 @@ pub fn Board.of(design: Design) -> Board fails Problem {
   claim terminates
   claim never panics
   claim succeeds == design.is_valid()
+  claim if fails Problem(problem) { design.has_first(problem) }
   claim if succeeds { result.shows(design) }
 
   if design.dots.is_empty() { fail :no_dots }
   dots = Set.of(design.dots.sorted_by(dot => (dot.row, dot.column)))
-
-  var placed = Map<Gap, Mirror>()
-  for at, mirror in design.mirrors {
-    invariant every earlier in design.mirrors[..at] { placed.get(earlier.gap) == earlier }
-    invariant every gap, earlier in placed {
-      earlier.gap == gap and gap.is_between(dots) and design.mirrors.has(earlier)
-    }
-
-    if not mirror.gap.is_between(dots) { fail :stray_mirror(mirror.gap) }
-    if placed.get(mirror.gap) is some(earlier) and earlier != mirror {
-      fail :conflicting_mirrors(mirror.gap)
-    }
-
-    placed[mirror.gap] = mirror
-  }
+  placed = placed_mirrors(design, dots)
 
   var mirrors = Map<Gap, Mirror>()
   for dot in dots {
@@ -107,6 +123,48 @@ pub fn Board.of(design: Design) -> Board fails Problem {
   }
 
   Board { dots, mirrors }
+}
+
+// The mirrors that she listed, by their gaps.
+fn placed_mirrors(design: Design, dots: Set<Dot>) -> Map<Gap, Mirror> fails Problem {
+  proved require design.dots.size > 0, every dot: Dot { dots.has(dot) == design.dots.has(dot) }
+  claim succeeds == design.is_valid()
+  claim if fails Problem(problem) { design.has_first(problem) }
+  claim if succeeds {
+    (every mirror in design.mirrors { result.get(mirror.gap) == mirror })
+      and every gap, mirror in result {
+        mirror.gap == gap and gap.is_between(dots) and design.mirrors.has(mirror)
+      }
+  }
+
+  var placed = Map<Gap, Mirror>(), faults = List<Gap>()
+  for at, mirror in design.mirrors {
+    invariant every earlier in design.mirrors[..at] {
+      placed.get(earlier.gap) == earlier or faults.has(earlier.gap)
+    }
+
+    invariant every gap, earlier in placed {
+      earlier.gap == gap and gap.is_between(dots) and design.mirrors.has(earlier)
+    }
+
+    invariant every gap in faults { design.has_stray_at(gap) or design.has_conflict_at(gap) }
+
+    if mirror.gap.is_between(dots) and (placed.get(mirror.gap) else mirror) == mirror {
+      placed[mirror.gap] = mirror
+    } else {
+      faults.push(mirror.gap)
+    }
+  }
+
+  prove every gap: Gap {
+    if design.has_stray_at(gap) or design.has_conflict_at(gap) { faults.has(gap) }
+  }
+
+  // Stopping at the first fault that's listed would make the refusal depend on the list's order.
+  first = faults.min_by(gap => gap.reading_order()) else return placed
+  prove every gap in faults { not (gap.reading_order() < first.reading_order()) }
+  prove design.is_sound_before(first)
+  fail if first.is_between(dots) { :conflicting_mirrors(first) } else { :stray_mirror(first) }
 }
 
 // Four strokes start at a gap, and its mirror links them in two pairs. This returns the one that's

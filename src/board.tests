@@ -41,5 +41,17 @@ test "a repeated dot or mirror counts once, but two different mirrors can't shar
   expect Board.of(design) fails :conflicting_mirrors(:east_of(left))
 }
 
+test "of several faults, the first in reading order is named, however they're listed" {
+  var design = sketch(["o|o|", "-"])
+  design.mirrors.push(sketch(["o-o"]).mirrors[0])
+  design.mirrors.swap(0, each(0..4))
+  design.mirrors.swap(1, each(1..4))
+  design.mirrors.swap(2, each(2..4))
+  expect Board.of(design) fails :conflicting_mirrors(:east_of(left))
+
+  design.mirrors.retain(mirror => mirror.gap != :east_of(left))
+  expect Board.of(design) fails :stray_mirror(:south_of(left))
+}
+
 expect "{Problem.stray_mirror(:south_of(right))}"
   == "the mirror south of column 1, row 0 isn't between two dots"

@@ -67,6 +67,11 @@ pub fn Gap.side(self) -> Side {
 // The dot on the other side of this gap.
 pub fn Gap.far_dot(self) -> Dot? { @dot().neighbor(@side()) }
 
+// A key that sorts gaps by their dots, row by row, with a dot's east before its south.
+pub fn Gap.reading_order(self) -> (i32, i32, Bool) {
+  (@dot().row, @dot().column, self is :south_of(_))
+}
+
 pub fn Gap.is_between(self, dots: Set<Dot>) -> Bool {
   dots.has(@dot()) and @far_dot() is some(other) and dots.has(other)
 }
