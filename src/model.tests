@@ -132,6 +132,43 @@ pub fn every_outcome(design: Design) -> List<(Int, Int)> {
   floors.map(((floor, added)) => (floor.loop_count(), added))
 }
 
+// Where a point is, measured from the middle of the smallest rectangle that holds the dots.
+pub fn Floor.offset(self, point: Point) -> Point {
+  (xs, ys) = (@dots.map(dot => dot.0).sorted(), @dots.map(dot => dot.1).sorted())
+  (point.0 - (xs[0] + xs[xs.size - 1]) / 2, point.1 - (ys[0] + ys[ys.size - 1]) / 2)
+}
+
+// Every gap that has a dot on each side.
+pub fn gaps_of(design: Design) -> List<Gap> {
+  dots = Set.of(design.dots.map(center))
+  design.dots.flat_map(dot => {
+    (x, y) = center(dot)
+    sides = [(Gap.east_of(dot), (x + 2, y)), (Gap.south_of(dot), (x, y + 2))]
+    sides.filter(side => dots.has(side.1)).map(side => side.0)
+  })
+}
+
+// Reflects a point from left to right if `is_reflected`, and then turns it clockwise.
+pub data Turn { is_reflected: Bool, quarters: Int }
+
+pub fn Turn.of(self, point: Point) -> Point {
+  var x = if @is_reflected { -point.0 } else { point.0 }, y = point.1
+  for _ in 0..@quarters { (x, y) = (-y, x) }
+  (x, y)
+}
+
+// The turns after which the dots and mirrors look the same, including the one that does nothing.
+pub fn turns_that_keep(design: Design) -> List<Turn> {
+  floor = Floor.of(design)
+  dots = Set.of(design.dots.map(dot => floor.offset(center(dot))))
+  standing = design.mirrors.filter(mirror => mirror.setting != :flat)
+  mirrors = Set.of(standing.map(mirror => (floor.offset(place_of(mirror.gap)), mirror.setting)))
+  List.filled_by(8, at => Turn { is_reflected: at >= 4, quarters: at % 4 }).filter(turn => {
+    dots.all(dot => dots.has(turn.of(dot)))
+      and mirrors.all(((place, setting)) => mirrors.has((turn.of(place), setting)))
+  })
+}
+
 pub fn is_pinned(design: Design, gap: Gap) -> Bool {
   design.mirrors.any(mirror => mirror.gap == gap and mirror.is_pinned)
 }
