@@ -1,6 +1,6 @@
-import ./board { Design }
+import ./board { Design, Mirror }
 import ./joining { join_loops }
-import ./model { Floor, gaps_of, is_pinned, place_of, turns_that_keep }
+import ./model { Floor, Turn, gaps_of, is_pinned, place_of, turns_that_keep }
 import ./sketch { dot_at, random_design, rectangle, sketch, walled_square }
 
 // Where the flips are, measured from the middle of the design.
@@ -81,4 +81,88 @@ test "no flip of a lopsided design could be swapped for one nearer the middle" (
 fn steps_from_middle(floor: Floor, gap: Gap) -> Int {
   (x, y) = floor.offset(place_of(gap))
   x.abs() + y.abs()
+}
+
+// What each motion is in the model's terms.
+table Motion.turn(self) -> Turn {
+  :stay               => Turn { is_reflected: false, quarters: 0 }
+  :quarter_turn       => Turn { is_reflected: false, quarters: 1 }
+  :half_turn          => Turn { is_reflected: false, quarters: 2 }
+  :three_quarter_turn => Turn { is_reflected: false, quarters: 3 }
+  :left_right         => Turn { is_reflected: true, quarters: 0 }
+  :other_diagonal     => Turn { is_reflected: true, quarters: 1 }
+  :top_bottom         => Turn { is_reflected: true, quarters: 2 }
+  :diagonal           => Turn { is_reflected: true, quarters: 3 }
+}
+
+test "each motion moves a point as its name says" (point: Point) {
+  for motion in Motion.all { expect motion.moved(point) == motion.turn().of(point) }
+}
+
+// Whether making any two of these motions in a row is the same as making one of them.
+fn is_closed(motions: [Motion]) -> Bool {
+  // Each motion takes this point to a different place.
+  images = motions.map(motion => motion.turn().of((2, 1)))
+  motions.all(motion => images.all(image => images.has(motion.turn().of(image))))
+}
+
+test "every kind of symmetry is listed once, richest first" {
+  subsets = List.filled_by(256, bits => Motion.all.filter(motion => (bits >> Int(motion)) % 2 == 1))
+  kinds = subsets.filter(motions => motions.size > 1 and is_closed(motions))
+  expect symmetries.size == kinds.size
+  for kind in kinds {
+    expect symmetries.any(listed => listed.sorted_by(motion => Int(motion)) == kind)
+  }
+
+  expect symmetries.map(listed => -listed.size).is_sorted()
+}
+
+// A random design, overlaid with its images under these motions. Its pins aren't copied.
+fn symmetric_design(seed: u64, motions: [Motion]) -> Design {
+  part = random_design(seed, 4, 4)
+  middle = 1 + Int(seed % 3)  // It's on a dot if this is even, and between four if it's odd.
+  var dots = List<Dot>(), mirrors = Map<Gap, Mirror>()
+  for dot in part.dots {
+    for (x, y) in images_of((2 * Int(dot.column), 2 * Int(dot.row)), motions, middle) {
+      dots.push(dot_at(x / 2, y / 2))
+    }
+  }
+
+  for mirror in part.mirrors {
+    for (x, y) in images_of(place_of(mirror.gap), motions, middle) {
+      dot = dot_at(x.floor_div(2), y.floor_div(2))
+      gap: Gap = if x % 2 != 0 { :east_of(dot) } else { :south_of(dot) }
+      mirrors[gap] = Mirror { ..mirror, gap, is_pinned: mirror.is_pinned and gap == mirror.gap }
+    }
+  }
+
+  Design { dots, mirrors: mirrors.values() }
+}
+
+fn images_of(place: (Int, Int), motions: [Motion], middle: Int) -> List<(Int, Int)> {
+  motions.map(motion => {
+    (x, y) = motion.turn().of((place.0 - middle, place.1 - middle))
+    (x + middle, y + middle)
+  })
+}
+
+fn motions_of(design: Design) -> List<Motion> {
+  board = Board.of(design)
+  Frame.of(board).motions_that_keep(board)
+}
+
+test "the motions that are found are those that keep her dots and mirrors" (seed: u64) {
+  for design in [random_design(seed)] + symmetries.map(kind => symmetric_design(seed, kind)) {
+    expect Set.of(motions_of(design).map(motion => motion.turn()))
+      == Set.of(turns_that_keep(design))
+  }
+}
+
+test "a mirror can break the symmetry of her dots, and a pin can't" {
+  expect motions_of(sketch(["o o", "", "o o"])).size == 8
+  expect motions_of(sketch(["oxo", "", "o o"])).size == 8
+  expect motions_of(sketch(["o|o", "", "o o"])) == [:stay, :left_right]
+  expect motions_of(sketch(["o|o", "", "o-o"])) == [:stay, :left_right]
+  expect motions_of(sketch(["o|o", "-", "o o"])) == [:stay, :diagonal]
+  expect motions_of(sketch(["o|o", "|", "o o"])) == [:stay]
 }
