@@ -7,6 +7,22 @@ test "a lone dot is circled clockwise, from its west" {
     == [[:north, :east, :south, :west]]
 }
 
+test "the first loop sets off clockwise from the west of the first dot in reading order" (
+  seed: u64,
+) {
+  // Without its corner, a design's top dot often isn't its leftmost.
+  var design = random_design(seed)
+  corner = dot_at(0, 0)
+  design.dots.retain(dot => dot != corner)
+  design.dots.push(dot_at(-2, 3))
+  design.mirrors.retain(mirror => mirror.gap.dot() != corner)
+
+  first = loops(design)[0][0]
+  expect design.dots.all(dot => (first.dot.row, first.dot.column) <= (dot.row, dot.column))
+  expect first.from == :west and first.to == :north
+  expect join(design).loops()[0][0] == first
+}
+
 test "a bare rectangle has as many loops as the greatest common divisor of its sides" {
   (columns, rows) = (each(1..9), each(1..9))
   expect loops(rectangle(columns, rows)).size == columns.gcd(rows)
@@ -133,12 +149,14 @@ test "no setting makes fewer loops, or as few with fewer mirrors added" (seed: u
   expect every_outcome(design).min() == (kolam.loops().size, added)
 }
 
-test "the order in which she placed things doesn't matter" (seed: u64) {
+test "the order in which she placed things doesn't matter, nor listing them twice" (seed: u64) {
   design = random_design(seed)
   var shuffled = copy design, rng = random.new(seed)
+  shuffled.dots.append(design.dots.filter(_ => rng.below(4) == 0))
+  shuffled.mirrors.append(design.mirrors.filter(_ => rng.below(4) == 0))
   rng.shuffle(edit shuffled.dots)
   rng.shuffle(edit shuffled.mirrors)
-  expect join(shuffled) == join(design)
+  expect join(shuffled) == join(design) and loops(shuffled) == loops(design)
 }
 
 test "the blocking pins are just those whose removal would leave fewer loops" (seed: u64) {
@@ -150,4 +168,11 @@ test "the blocking pins are just those whose removal would leave fewer loops" (s
     freed.mirrors[at].is_pinned = false
     expect join(freed).loops().size == left.size - Int(pins.has(mirror.gap))
   }
+}
+
+test "with no blocking pins, there's one loop for each island of dots" (seed: u64) {
+  design = random_design(seed)
+  kolam = join(design)
+  is_blocked = kolam.line is :apart(loops: _, blocking_pins: [_, ..])
+  expect is_blocked == (kolam.loops().size > Floor.of(design).island_count())
 }

@@ -81,6 +81,22 @@ pub fn Floor.loop_count(self) -> Int {
   count
 }
 
+// The number of groups of dots that aren't side by side with any other.
+pub fn Floor.island_count(self) -> Int {
+  var seen = Set<Point>(), count = 0
+  for first in @dots {
+    count += Int(not seen.has(first))
+    var waiting: List<Point> = [first]
+    while waiting.pop() is some((x, y)) {
+      if @dots.has((x, y)) and seen.add((x, y)) {
+        waiting.extend([(x - 2, y), (x + 2, y), (x, y - 2), (x, y + 2)])
+      }
+    }
+  }
+
+  count
+}
+
 // Whether these are closed paths of the ball, which together make each move exactly once.
 pub fn Floor.is_drawn_by(self, loops: [List<Stroke>]) -> Bool {
   var drawn = List<Move>()
