@@ -1,5 +1,6 @@
 //! The design that's being edited, and its history. The library keeps no state of its own.
 
+use std::collections::HashSet;
 use stet_kolam::{stet, Design, Dot, Gap, Kolam, Mirror, Problem, Setting};
 
 pub struct Editor {
@@ -8,7 +9,10 @@ pub struct Editor {
 }
 
 impl Editor {
-    pub fn new(design: Design) -> Self {
+    pub fn new(mut design: Design) -> Self {
+        // An edit to a mirror that's listed twice would change one copy, and leave them in conflict.
+        let mut seen = HashSet::new();
+        design.mirrors.retain(|mirror| seen.insert(mirror.clone()));
         Editor { design, past: vec![] }
     }
 

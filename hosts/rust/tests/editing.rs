@@ -42,6 +42,20 @@ fn a_pin_keeps_two_loops_apart_until_she_takes_it_out() {
 }
 
 #[test]
+fn a_mirror_that_is_listed_twice_is_edited_as_one() {
+    let mut design = sketch::parse("o|o").unwrap();
+    design.mirrors.push(design.mirrors[0].clone());
+    let mut editor = Editor::new(design);
+
+    let Line::One(line) = editor.join().unwrap().line else { panic!("the loops stayed apart") };
+    assert_eq!(loops(editor.design()).unwrap(), [line]);
+
+    editor.set_mirror(&FIRST_GAP, Setting::Across);
+    editor.set_pin(&FIRST_GAP, true);
+    assert!(matches!(editor.join().unwrap().line, Line::Apart { .. }));
+}
+
+#[test]
 fn a_refused_design_is_left_as_it_was() {
     let mut editor = editor("o|");
     let error = editor.join().unwrap_err();
