@@ -166,3 +166,155 @@ test "a mirror can break the symmetry of her dots, and a pin can't" {
   expect motions_of(sketch(["o|o", "-", "o o"])) == [:stay, :diagonal]
   expect motions_of(sketch(["o|o", "|", "o o"])) == [:stay]
 }
+
+// The motions under which both the design and the places of its flips look the same.
+fn motions_kept(picture: Str) -> List<Motion> {
+  design = sketch(picture.lines())
+  (turns, places) = (turns_that_keep(design), flipped_places(design))
+  Motion.all.filter(motion => {
+    turns.has(motion.turn()) and places.all(place => places.has(motion.turn().of(place)))
+  })
+}
+
+// Each of the next nine designs loses some of its symmetry if its own kind isn't tried.
+test "left and right stay alike" {
+  picture = """
+    o|o
+    - -
+    o o
+    """
+  expect motions_kept(picture) == [:stay, :left_right]
+}
+
+test "top and bottom stay alike" {
+  picture = """
+    o|o
+    -
+    o|o
+    """
+  expect motions_kept(picture) == [:stay, :top_bottom]
+}
+
+test "a half turn is kept" {
+  picture = """
+    o o-o
+      |
+    o-o o
+    """
+  expect motions_kept(picture) == [:stay, :half_turn]
+}
+
+test "the diagonal is kept" {
+  picture = """
+    o|o   o
+    -
+    o   o o
+          -
+      o o|o
+        -
+    o o|o
+    """
+  expect motions_kept(picture) == [:stay, :diagonal]
+}
+
+test "the other diagonal is kept" {
+  picture = """
+    o o-o
+        |
+      o o-o
+          |
+    o   o o
+
+    o o   o
+    """
+  expect motions_kept(picture) == [:stay, :other_diagonal]
+}
+
+test "both axes are kept at once" {
+  picture = """
+    o|o|o
+    -   -
+    o|o|o
+    """
+  expect motions_kept(picture) == [:stay, :half_turn, :left_right, :top_bottom]
+}
+
+test "both diagonals are kept at once" {
+  picture = """
+      o|o   o
+      - |
+    o|o o
+    -
+    o-o   o-o
+            -
+        o o|o
+        | -
+    o   o|o
+    """
+  expect motions_kept(picture) == [:stay, :half_turn, :diagonal, :other_diagonal]
+}
+
+test "a quarter turn is kept" {
+  picture = """
+    o o-o o
+      |
+    o o=o-o
+    | ! ! |
+    o-o=o o
+        |
+    o o-o o
+    """
+  expect motions_kept(picture) == [:stay, :quarter_turn, :half_turn, :three_quarter_turn]
+}
+
+test "all eight motions are kept at once" {
+  picture = """
+    o|o!o|o!o|o
+    -   - -   -
+    o   o|o   o
+    =         =
+    o|o     o|o
+    - -     - -
+    o|o     o|o
+    =         =
+    o   o|o   o
+    -   - -   -
+    o|o!o|o!o|o
+    """
+  expect motions_kept(picture) == Motion.all.map(motion => motion)
+}
+
+test "a pair of matching mirrors is tried before a lone one that's nearer the middle" {
+  expect flipped_places(sketch(["o o o", "| | |", "o o o"])) == Set.of([(-2, 0), (2, 0)])
+}
+
+test "of the matching pairs that would do, one that's nearest the middle is flipped" {
+  // The same two of its three loops meet in all four gaps of the middle dot, so no pair there will
+  // do.
+  expect flipped_places(rectangle(9, 3)).map(((x, y)) => x.abs() + y.abs()) == [3, 3]
+}
+
+// No answer is symmetric here. These have the fewest flips without a match, under any one symmetry.
+test "if symmetry can't be kept, as few flips as possible break it" {
+  ring = flipped_places(sketch(["o|o o", "    -", "o   o", "-", "o o|o"]))
+  expect ring.size == 3 and ring.count(((x, y)) => not ring.has((-x, -y))) == 1
+  band = flipped_places(sketch(["o|o o|o", "  | |", "o|o o|o"]))
+  expect band == Set.of([(-2, -1), (-1, 0), (2, 1)])
+}
+
+type FewLoops = Int where 0 <= it < 6
+
+test "a trial of several flips agrees with making them" (
+  made: List<(FewLoops, FewLoops)>,
+  tried: List<(FewLoops, FewLoops)>,
+) {
+  mirror = sketch(["o|o"]).mirrors[0]
+  var joined = UnionFind.new()
+  for (first, second) in made.first_items(2) { _ = joined.union(first, second) }
+  meetings = tried.first_items(4).map(((first, second)) => Meeting { mirror, first, second })
+  is_promised = each_would_join(meetings, edit joined)
+
+  var joins = 0
+  for meeting in meetings { joins += Int(joined.union(meeting.first, meeting.second)) }
+  expect is_promised == (joins == meetings.size)
+}
