@@ -294,6 +294,10 @@ test "of the matching pairs that would do, one that's nearest the middle is flip
   expect flipped_places(rectangle(9, 3)).map(((x, y)) => x.abs() + y.abs()) == [3, 3]
 }
 
+test "a plainer symmetry is kept whole before a richer one is broken" {
+  expect motions_kept("o-o-o\n|   |\no-o-o") == [:stay, :top_bottom]
+}
+
 // No answer is symmetric here. These have the fewest flips without a match, under any one symmetry.
 test "if symmetry can't be kept, as few flips as possible break it" {
   ring = flipped_places(sketch(["o|o o", "    -", "o   o", "-", "o o|o"]))
