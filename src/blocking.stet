@@ -89,17 +89,13 @@ pub proof fn loops_meet_only_at_blocking_pins(
 proof fn flip_joins_just_where_loops_meet(board: Board, gap: Gap) {
   claim would_join_two_loops(board, gap) == loops_meet_at(board, gap)
 
-  if board.mirrors.get(gap) is some(mirror) {
-    if loops_meet_at(board, gap) {
-      prove every setting: Setting {
-        if setting != mirror.setting {
-          joins_two_loops(board, board.with_setting(gap, setting), gap)
-        }
-      } by {
-        flip_joins_two_loops(board, board.with_setting(gap, setting), mirror)
+  if board.mirrors.get(gap) is some(mirror) and loops_meet_at(board, gap) {
+    prove every setting: Setting {
+      if setting != mirror.setting {
+        joins_two_loops(board, board.with_setting(gap, setting), gap)
       }
-    } else {
-      prove not joins_two_loops(board, board.with_setting(gap, mirror.setting.flipped()), gap)
+    } by {
+      flip_joins_two_loops(board, board.with_setting(gap, setting), mirror)
     }
   }
 }
@@ -115,7 +111,6 @@ proof fn only_a_pin_is_left_between_loops(start: Board, board: Board, gap: Gap) 
   flip_joins_two_loops(board, flipped, mirror)
   is_an_equivalence(board)
   prove board.dots.has(one.dot) and board.dots.has(other.dot)
-  prove on_one_loop(flipped, one.corner(), other.corner())
   prove not flipped.keeps_pins_of(start)
 }
 
@@ -145,12 +140,10 @@ proof fn other_joins_nothing(board: Board, gaps: [Gap], other: Board, a: Corner,
   require are_where_loops_meet(board, gaps), agrees_at(other, board, gaps), board.dots.has(a.dot)
   claim if on_one_loop(other, a, b) { on_one_loop(board, a, b) }
 
-  is_an_equivalence(board)
   whole = corners_of(board).filter(corner => on_one_loop(board, a, corner))
   prove every s: Stroke {
     whole.has(s.corner()) == whole.has(other.partner(s).corner())
   } by {
-    partners_pair_up(other, s)
     other_stays_on_the_loop(board, gaps, other, s)
   }
 

@@ -59,6 +59,7 @@ proof fn only_dots_have_odd_rays(board: Board, loops: [Loop], dot: Dot) {
   ray_steps_east_in_all(loops, dot)
   each_corner_is_cut_once(board, loops, south_east(dot))
   if dot.neighbor(:east) is some(next) {
+    // If there's a dot there, this stroke makes its ray's odd count even.
     each_corner_is_cut_once(board, loops, south_west(next))
     only_dots_have_odd_rays(board, loops, next)
   }
@@ -74,10 +75,7 @@ proof fn ray_steps_east(strokes: [Stroke], dot: Dot) {
         0
       }
 
-  if strokes.last() is some(last) {
-    ray_steps_east(strokes[..strokes.size - 1], dot)
-    stroke_cuts_its_corner(last)
-  }
+  if strokes.last() is some(last) { ray_steps_east(strokes[..strokes.size - 1], dot) }
 }
 
 proof fn ray_steps_east_in_all(loops: [Loop], dot: Dot) {
@@ -95,13 +93,6 @@ proof fn ray_steps_east_in_all(loops: [Loop], dot: Dot) {
   }
 }
 
-proof fn loop_cuts_a_corner_once(strokes: [Stroke], corner: Corner) {
-  require strokes.all_distinct(stroke => stroke.corner())
-  claim cuts(strokes, corner) == Int(passes(strokes, corner))
-
-  if strokes.size > 0 { loop_cuts_a_corner_once(strokes[..strokes.size - 1], corner) }
-}
-
 proof fn separate_loops_cut_a_corner_once(loops: [Loop], corner: Corner) {
   require every strokes in loops { strokes.all_distinct(stroke => stroke.corner()) }
   require every i in 0..loops.size {
@@ -112,7 +103,6 @@ proof fn separate_loops_cut_a_corner_once(loops: [Loop], corner: Corner) {
 
   if loops.last() is some(last) {
     separate_loops_cut_a_corner_once(loops[..loops.size - 1], corner)
-    loop_cuts_a_corner_once(last, corner)
   }
 }
 

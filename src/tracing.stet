@@ -130,6 +130,8 @@ fn follow(board: Board, start: Stroke) -> Loop {
     if next == start { return strokes }
     proof path_goes_somewhere_new(board, strokes)
     strokes.push(next)
+
+    // The longer path still fits, so the count of corners that are left isn't negative.
     proof path_fits_the_board(board, strokes)
   }
 }

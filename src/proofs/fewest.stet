@@ -52,7 +52,6 @@ proof fn changes_link_what_they_connect(
     }
   } by {
     partners_pair_up(start, s)
-    partners_share_a_loop(start, s)
   }
 
   partners_pair_up(other, stroke)
@@ -96,7 +95,6 @@ proof fn changes_connect_what_is_joined(
   prove every s: Stroke {
     whole.has(s.corner()) == whole.has(other.partner(s).corner())
   } by {
-    partners_pair_up(other, s)
     if start.dots.has(s.dot) {
       changes_link_what_they_connect(start, tracing, other, changes, s)
     }
@@ -129,6 +127,7 @@ proof fn other_stands_up_as_many(
     }
   }
 
+  // `other` only changes these mirrors, so they have to connect all that ours do.
   prove covers_changes(start, tracing, other, standing + added)
   prove every meeting in meetings { connects(standing + added, meeting) } by {
     (one, two) = meeting.mirror.strands()

@@ -135,7 +135,6 @@ proof fn nothing_is_left_to_join(
       }
     }
   } by {
-    is_an_equivalence(board)
     whole = corners_of(start).filter(corner => on_one_loop(board, a, corner))
     prove every s: Stroke {
       whole.has(s.corner()) == whole.has(other.partner(s).corner())
