@@ -30,6 +30,14 @@ fn each_loop_gets_its_own_path() {
 }
 
 #[test]
+fn a_mirror_is_drawn_as_it_stands_and_a_pin_is_colored() {
+    assert!(picture("o|o").contains("x1='0.5' y1='-0.125' x2='0.5' y2='0.125' stroke='#9c7468'"));
+    assert!(picture("o=o").contains("x1='0.375' y1='0' x2='0.625' y2='0' stroke='#ff7b29'"));
+    assert!(picture("o\n-\no").contains("x1='-0.125' y1='0.5' x2='0.125' y2='0.5'"));
+    assert!(picture("oxo").contains("cx='0.5' cy='0' r='0.11' fill='#ff7b29'"));
+}
+
+#[test]
 fn a_refusal_arrives_as_its_own_type() {
     let Err(stet::Error::Failed(problem)) = loops(&sketch::parse("o|").unwrap()) else {
         panic!("a stray mirror wasn't refused");
