@@ -53,5 +53,9 @@ test "of several faults, the first in reading order is named, however they're li
   expect Board.of(design) fails :stray_mirror(:south_of(left))
 }
 
+test "a fault in a higher row comes before one that's further west" {
+  expect Board.of(sketch(["o o|", "", "o|"])) fails :stray_mirror(:east_of(right))
+}
+
 expect "{Problem.stray_mirror(:south_of(right))}"
   == "the mirror south of column 1, row 0 isn't between two dots"
