@@ -28,3 +28,7 @@
   order in which dots and mirrors are listed changes nothing.
 - Among equally good flips, those that keep the design's symmetry are favored, and then those near
   its middle. That's a preference, and it can miss a symmetric answer.
+- A design's symmetry is that of its dots and mirrors, whichever are pinned. Flips that match each
+  other are chosen as a set, and a larger set comes before a smaller one that's nearer the middle.
+- The middle is that of the smallest rectangle that holds the dots, and distance from it is counted
+  along rows and columns.

@@ -48,7 +48,7 @@ one side of the cell to the middle of the next. Each gap between two dots has a 
 
 To keep a crossing, list it as `Flat` and pin it. [NOTES.md](NOTES.md) has the smaller rules.
 
-There's no limit on size. On the machine that it was written on, joining took about 1 ms for 15 by
+Size is limited by memory. On the machine that it was written on, joining took about 1 ms for 15 by
 15 dots, 45 ms for 100 by 100, and 6 s and 1 GB for a million.
 
 ## Try it
@@ -62,23 +62,40 @@ It lists four flips, and draws one line of 100 strokes. In a sketch, `o` is a do
 mirrors, `!` and `=` are pinned ones, and `x` is a pinned crossing. test/hosts.sh runs its tests.
 
 ## What's proved
-For every design:
-- A pinned mirror is never flipped, and no mirror is laid flat.
+The claims are on `join` and `loops`, in kolam.stet. For every design:
+- A pinned mirror is never flipped. A flip gives a standing mirror a quarter turn, or stands a flat
+  one up like a wall.
 - Each flip, made in order, joins two different loops, and joins or splits no others.
+- No setting of the unpinned mirrors that joins as much stands up fewer flat ones.
 - Each loop that's returned is closed, and bounces off the mirrors as they stand after the flips.
   Between them, the loops make each of the four strokes around each dot exactly once.
+- A single line has every dot inside it, and no empty place of the grid. If loops remain, each dot
+  is inside at least one. "Inside" means that a ray from the dot crosses the loop an odd number of
+  times.
 - Loops are reported as apart only if there are at least two, and no setting of the unpinned mirrors
   could join any two of them. Otherwise there's one line.
-- A design is refused only if it has no dots, a mirror that isn't between two dots, or two different
-  mirrors in one gap. Every call ends, and no index or sum can go out of range.
+- Each blocking pin is a mirror that she pinned, and is listed once. They're exactly the mirrors
+  whose flip would still join two loops. While they stay, no setting of all the other mirrors joins
+  any.
+- A design is refused just when it has no dots, a mirror that isn't between two dots, or two
+  different mirrors in one gap. The reason that's given is true, and names the first faulty gap.
+- Every call ends, and no index or sum can go out of range.
 
-Two things are checked at run time, and would abort the call: that there are at most 2^32 loops, and
-that each corner that's looked up has been traced.
+Where the proofs stop:
+- One thing is checked at run time, and would abort the call: that there are at most 2^32 loops.
+- A call can also end by running out of memory, or by filling a table, which holds 2^32 - 1 entries
+  and needs four for each dot. Nothing is proved of how long it takes.
+- The claims and the code share the rule for how the line bounces. Lemmas in src/board.stet and
+  src/grid.stet check it against plain coordinates, and the tests against a separate model of a
+  bouncing ball.
+- They rely on the claims of Stet's own libraries, and cover none of the Rust code.
 
 ## What's only tested
-Against a separate model of a bouncing ball, on random designs:
-- Each dot lies inside the single line.
-- As few flat mirrors as possible are stood up. This is compared with every setting of small designs.
-
-Also only tested: the list of blocking pins, the preference for symmetry, that the order of the
-input makes no difference, and all of the Rust caller.
+- Which of several equally good flips is chosen. There's a design for each of the nine kinds of
+  symmetry. On small random designs, the symmetries that are found are compared with the model's,
+  and where there are none, no flip could be swapped for one nearer the middle.
+- Where the first loop starts, and which way it sets off, and that "first" means in reading order.
+- That the order of the input, and listing a dot or a mirror twice, make no difference to the
+  answer.
+- That with no blocking pins, there's one loop for each island of dots.
+- The wording of a refusal, and all of the Rust caller, on designs of up to 100 by 100.

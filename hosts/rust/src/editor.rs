@@ -10,7 +10,7 @@ pub struct Editor {
 
 impl Editor {
     pub fn new(mut design: Design) -> Self {
-        // An edit to a mirror that's listed twice would change one copy, and leave them in conflict.
+        // Editing one copy of a mirror that's listed twice would leave the two in conflict.
         let mut seen = HashSet::new();
         design.mirrors.retain(|mirror| seen.insert(mirror.clone()));
         Editor { design, past: vec![] }
