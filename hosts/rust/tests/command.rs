@@ -1,19 +1,42 @@
-use std::{fs, path::Path, process::Command};
+use std::{
+    fs,
+    path::{Path, PathBuf},
+    process::Command,
+};
+
+/// An empty folder for one test.
+fn folder(name: &str) -> PathBuf {
+    let folder = Path::new(env!("CARGO_TARGET_TMPDIR")).join(name);
+    if folder.exists() {
+        fs::remove_dir_all(&folder).unwrap();
+    }
+    fs::create_dir(&folder).unwrap();
+    folder
+}
+
+/// Saves a sketch as sketch.txt, and returns a command that draws it in that folder.
+fn command(folder: &Path, sketch: &str, picture_file: &str) -> Command {
+    fs::write(folder.join("sketch.txt"), sketch).unwrap();
+    let mut command = Command::new(env!("CARGO_BIN_EXE_threshold"));
+    command.current_dir(folder).args(["sketch.txt", picture_file]);
+    command
+}
+
+fn read(folder: &Path, name: &str) -> String {
+    fs::read_to_string(folder.join(name)).unwrap()
+}
 
 /// Runs the program on a sketch, and returns what it printed and what it drew.
 fn draw(name: &str, sketch: &str) -> (String, String) {
-    let sketch_file = Path::new(env!("CARGO_TARGET_TMPDIR")).join(name);
-    let picture_file = sketch_file.with_extension("svg");
-    fs::write(&sketch_file, sketch).unwrap();
-    let mut command = Command::new(env!("CARGO_BIN_EXE_threshold"));
-    let output = command.args([&sketch_file, &picture_file]).output().unwrap();
+    let folder = folder(name);
+    let output = command(&folder, sketch, "picture.svg").output().unwrap();
     assert!(output.status.success(), "{output:?}");
-    (String::from_utf8(output.stdout).unwrap(), fs::read_to_string(picture_file).unwrap())
+    (String::from_utf8(output.stdout).unwrap(), read(&folder, "picture.svg"))
 }
 
 #[test]
 fn it_reports_the_flips_and_the_loops_that_remain() {
-    let (report, picture) = draw("apart.txt", "o!o|o");
+    let (report, picture) = draw("apart", "o!o|o");
     assert_eq!(
         report,
         "Flip the mirror east of column 1, row 0: Across to Along.\n\
@@ -27,8 +50,17 @@ fn it_reports_the_flips_and_the_loops_that_remain() {
 fn ten_thousand_walled_in_dots_become_one_line() {
     let dots = ["o"; 100].join("|");
     let walls = format!("\n{}\n", ["-"; 100].join(" "));
-    let (report, picture) = draw("walled.txt", &vec![dots; 100].join(&walls));
+    let (report, picture) = draw("walled", &vec![dots; 100].join(&walls));
     assert_eq!(report.matches("Flip").count(), 9_999);
     assert!(report.ends_with("One line, of 40000 strokes.\n"));
     assert_eq!(picture.matches("<path").count(), 1);
+}
+
+#[test]
+fn a_sketch_is_not_replaced_by_its_own_picture() {
+    let folder = folder("itself");
+    let output = command(&folder, "o|o", "sketch.txt").output().unwrap();
+    assert_eq!(read(&folder, "sketch.txt"), "o|o");
+    assert_eq!(output.status.code(), Some(1));
+    assert_eq!(output.stderr, b"threshold: can't write sketch.txt: it isn't an SVG picture\n");
 }
