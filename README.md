@@ -59,7 +59,8 @@ cargo run --manifest-path hosts/rust/Cargo.toml -- hosts/rust/sketches/pinwheel.
 ```
 
 It lists four flips, and draws one line of 100 strokes. In a sketch, `o` is a dot, `|` and `-` are
-mirrors, `!` and `=` are pinned ones, and `x` is a pinned crossing. test/hosts.sh runs its tests.
+mirrors, `!` and `=` are pinned ones, and `x` is a pinned crossing. The picture replaces a file
+only if that's empty or another SVG picture. test/hosts.sh runs its tests.
 
 ## What's proved
 The claims are on `join` and `loops`, in kolam.stet. For every design:

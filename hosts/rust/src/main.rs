@@ -3,7 +3,7 @@
 use std::{
     env,
     error::Error,
-    fs,
+    fs, io,
     path::{Path, PathBuf},
     process::ExitCode,
 };
@@ -46,9 +46,20 @@ fn draw(sketch_file: &Path, picture_file: &Path) -> Result<(), Box<dyn Error>> {
             loops
         }
     };
-    fs::write(picture_file, svg::render(editor.design(), &loops))
+    save_picture(picture_file, &svg::render(editor.design(), &loops))
         .map_err(|error| format!("can't write {}: {error}", picture_file.display()))?;
     Ok(())
+}
+
+/// Replaces only an earlier picture, so that a slip on the command line can't cost her a sketch.
+fn save_picture(file: &Path, picture: &str) -> io::Result<()> {
+    if file.is_file() {
+        let earlier = fs::read(file)?;
+        if !earlier.is_empty() && !String::from_utf8_lossy(&earlier).contains("<svg") {
+            return Err(io::Error::other("it isn't an SVG picture"));
+        }
+    }
+    fs::write(file, picture)
 }
 
 fn describe(gap: &Gap) -> String {
