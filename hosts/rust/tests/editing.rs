@@ -62,3 +62,14 @@ fn a_refused_design_is_left_as_it_was() {
     assert_eq!(error.to_string(), "the mirror east of column 0, row 0 isn't between two dots");
     assert!(!editor.undo());
 }
+
+#[test]
+fn a_conflict_that_she_has_settled_does_not_come_back() {
+    let mut design = sketch::parse("o-o").unwrap();
+    design.mirrors.extend(sketch::parse("o|o").unwrap().mirrors);
+    let mut editor = Editor::new(design);
+    editor.set_mirror(&FIRST_GAP, Setting::Across);
+
+    let Line::One(line) = editor.join().unwrap().line else { panic!("the loops stayed apart") };
+    assert_eq!(loops(editor.design()).unwrap(), [line]);
+}
