@@ -1,4 +1,5 @@
-use stet_kolam::{loops, Dot, Gap, Line, Setting};
+use std::collections::BTreeSet;
+use stet_kolam::{join, loops, Design, Dot, Gap, Line, Mirror, Setting};
 use threshold::{editor::Editor, sketch};
 
 const FIRST_GAP: Gap = Gap::EastOf(Dot { column: 0, row: 0 });
@@ -72,4 +73,79 @@ fn a_conflict_that_she_has_settled_does_not_come_back() {
 
     let Line::One(line) = editor.join().unwrap().line else { panic!("the loops stayed apart") };
     assert_eq!(loops(editor.design()).unwrap(), [line]);
+}
+
+#[derive(Clone, Copy, Debug)]
+enum Edit {
+    Set(Setting),
+    Pin(bool),
+    Join,
+}
+
+/// Every list of these items, up to a length.
+fn lists<T: Clone>(items: &[T], longest: usize) -> Vec<Vec<T>> {
+    let mut all = vec![vec![]];
+    if longest > 0 {
+        for rest in lists(items, longest - 1) {
+            all.extend(items.iter().map(|item| [&rest[..], std::slice::from_ref(item)].concat()));
+        }
+    }
+    all
+}
+
+/// The different mirrors that a row of three dots has in each gap, however they're listed.
+fn mirrors_of(design: &Design) -> [BTreeSet<(Setting, bool)>; 2] {
+    [0, 1].map(|column| {
+        let listed = design.mirrors.iter().filter(|m| m.gap == Gap::EastOf(Dot { column, row: 0 }));
+        let found: BTreeSet<_> = listed.map(|mirror| (mirror.setting, mirror.is_pinned)).collect();
+        if found.is_empty() {
+            [(Setting::Flat, false)].into()
+        } else {
+            found
+        }
+    })
+}
+
+#[test]
+fn an_edit_changes_all_that_is_in_its_gap_and_nothing_else() {
+    let settings = [Setting::Flat, Setting::Across, Setting::Along];
+    let mirrors = settings.map(|setting| {
+        [false, true].map(|is_pinned| Mirror { gap: FIRST_GAP, setting, is_pinned })
+    });
+    let edits = [&settings.map(Edit::Set)[..], &[Edit::Pin(false), Edit::Pin(true), Edit::Join]];
+
+    for listed in lists(&mirrors.concat(), 3) {
+        for edits in lists(&edits.concat(), 3) {
+            let mut design = sketch::parse("o o|o").unwrap();
+            design.mirrors.extend(listed.clone());
+            let start = mirrors_of(&design);
+            let mut editor = Editor::new(design);
+            for &edit in &edits {
+                let expected = after(editor.design(), edit);
+                match edit {
+                    Edit::Set(setting) => editor.set_mirror(&FIRST_GAP, setting),
+                    Edit::Pin(is_pinned) => editor.set_pin(&FIRST_GAP, is_pinned),
+                    Edit::Join => _ = editor.join(),
+                }
+                assert_eq!(mirrors_of(editor.design()), expected, "{edits:?} on {listed:?}");
+            }
+            while editor.undo() {}
+            assert_eq!(mirrors_of(editor.design()), start);
+        }
+    }
+}
+
+/// What each gap should have in it after an edit.
+fn after(design: &Design, edit: Edit) -> [BTreeSet<(Setting, bool)>; 2] {
+    let mut gaps = mirrors_of(design);
+    match edit {
+        Edit::Set(setting) => gaps[0] = gaps[0].iter().map(|&(_, pin)| (setting, pin)).collect(),
+        Edit::Pin(pin) => gaps[0] = gaps[0].iter().map(|&(setting, _)| (setting, pin)).collect(),
+        Edit::Join => {
+            for flip in join(design).iter().flat_map(|kolam| &kolam.flips) {
+                gaps[usize::from(flip.gap != FIRST_GAP)] = [(flip.to, false)].into();
+            }
+        }
+    }
+    gaps
 }
