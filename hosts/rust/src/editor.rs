@@ -1,6 +1,5 @@
 //! The design that's being edited, and its history. The library keeps no state of its own.
 
-use std::collections::HashSet;
 use stet_kolam::{stet, Design, Dot, Gap, Kolam, Mirror, Problem, Setting};
 
 pub struct Editor {
@@ -9,10 +8,7 @@ pub struct Editor {
 }
 
 impl Editor {
-    pub fn new(mut design: Design) -> Self {
-        // Editing one copy of a mirror that's listed twice would leave the two in conflict.
-        let mut seen = HashSet::new();
-        design.mirrors.retain(|mirror| seen.insert(mirror.clone()));
+    pub fn new(design: Design) -> Self {
         Editor { design, past: vec![] }
     }
 
@@ -27,12 +23,12 @@ impl Editor {
 
     pub fn set_mirror(&mut self, gap: &Gap, setting: Setting) {
         self.remember();
-        self.mirror_mut(gap).setting = setting;
+        self.change(gap, |mirror| mirror.setting = setting);
     }
 
     pub fn set_pin(&mut self, gap: &Gap, is_pinned: bool) {
         self.remember();
-        self.mirror_mut(gap).is_pinned = is_pinned;
+        self.change(gap, |mirror| mirror.is_pinned = is_pinned);
     }
 
     /// Asks the library for one line, and makes all of its flips as a single edit.
@@ -42,7 +38,7 @@ impl Editor {
             self.remember();
         }
         for flip in &kolam.flips {
-            self.mirror_mut(&flip.gap).setting = flip.to;
+            self.change(&flip.gap, |mirror| mirror.setting = flip.to);
         }
         Ok(kolam)
     }
@@ -56,13 +52,13 @@ impl Editor {
         self.past.push(self.design.clone());
     }
 
-    /// A gap that the design doesn't list has a flat mirror, which this adds to the list.
-    fn mirror_mut(&mut self, gap: &Gap) -> &mut Mirror {
+    /// A design may list a gap more than once, and changing only one would put them in conflict. A
+    /// gap that it doesn't list has a flat mirror, which this adds to the list.
+    fn change(&mut self, gap: &Gap, edit: impl Fn(&mut Mirror)) {
         let mirrors = &mut self.design.mirrors;
-        let at = mirrors.iter().position(|mirror| mirror.gap == *gap).unwrap_or_else(|| {
+        if !mirrors.iter().any(|mirror| mirror.gap == *gap) {
             mirrors.push(Mirror { gap: gap.clone(), setting: Setting::Flat, is_pinned: false });
-            mirrors.len() - 1
-        });
-        &mut mirrors[at]
+        }
+        mirrors.iter_mut().filter(|mirror| mirror.gap == *gap).for_each(edit);
     }
 }
