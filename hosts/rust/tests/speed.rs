@@ -1,14 +1,20 @@
 //! The caller's work is timed against the library's, so that the machine's speed doesn't matter.
 
 use std::time::{Duration, Instant};
-use stet_kolam::join;
-use threshold::{editor::Editor, sketch};
+use stet_kolam::{join, loops, Design, Gap};
+use threshold::{editor::Editor, sketch, svg};
 
 /// A square of dots, with one mark in each gap of a row, and another in each gap of a column.
 fn square(side: usize, in_rows: &str, in_columns: &str) -> String {
     let dots = vec!["o"; side].join(in_rows);
     let between = format!("\n{}\n", vec![in_columns; side].join(" "));
     vec![dots; side].join(&between)
+}
+
+/// Work that grows with the square of the design is about a hundred times slower at these sizes.
+fn is_in_proportion<T>(design: &Design, work: impl Fn() -> T) -> bool {
+    // A busy machine can slow down any one run.
+    (0..3).any(|_| time(&work) < 10 * time(|| join(design).unwrap()))
 }
 
 fn time<T>(work: impl FnOnce() -> T) -> Duration {
@@ -20,7 +26,35 @@ fn time<T>(work: impl FnOnce() -> T) -> Duration {
 #[test]
 fn making_many_flips_takes_little_longer_than_finding_them() {
     let design = sketch::parse(&square(200, "|", "-")).unwrap();
-    let finding = time(|| join(&design).unwrap());
-    let making = time(|| Editor::new(design).join().unwrap());
-    assert!(making < 10 * finding, "{making:?}, and the library takes {finding:?}");
+    assert!(is_in_proportion(&design, || Editor::new(design.clone()).join().unwrap()));
+}
+
+#[test]
+fn every_step_keeps_pace_with_the_library_on_every_kind_of_design() {
+    let sketches = [
+        ("bare", square(120, " ", " ")),
+        ("walls", square(120, "|", "-")),
+        ("pinned walls", square(120, "!", "=")),
+        ("islands that each need a new mirror", "o o\n\no o\n\n\n\n".repeat(120 * 120)),
+        ("stripes", square(120, "-", "-")),
+        ("one row", vec!["o"; 120 * 120].join("|")),
+    ];
+
+    let mut slow = vec![];
+    for (name, text) in &sketches {
+        let design = sketch::parse(text).unwrap();
+        let (gap, traced) = (Gap::EastOf(design.dots[0].clone()), loops(&design).unwrap());
+        let steps: [(&str, &dyn Fn()); 4] = [
+            ("read", &|| drop(sketch::parse(text))),
+            ("join", &|| drop(Editor::new(design.clone()).join())),
+            ("edit", &|| Editor::new(design.clone()).set_pin(&gap, true)),
+            ("draw", &|| drop(svg::render(&design, &traced))),
+        ];
+        for (step, work) in steps {
+            if !is_in_proportion(&design, work) {
+                slow.push((*name, step));
+            }
+        }
+    }
+    assert_eq!(slow, []);
 }
