@@ -1,5 +1,6 @@
 //! The design that's being edited, and its history. The library keeps no state of its own.
 
+use std::collections::BTreeMap;
 use stet_kolam::{stet, Design, Dot, Gap, Kolam, Mirror, Problem, Setting};
 
 pub struct Editor {
@@ -22,23 +23,18 @@ impl Editor {
     }
 
     pub fn set_mirror(&mut self, gap: &Gap, setting: Setting) {
-        self.remember();
-        self.change(gap, |mirror| mirror.setting = setting);
+        self.set_mirrors([(gap, setting)].into());
     }
 
     pub fn set_pin(&mut self, gap: &Gap, is_pinned: bool) {
-        self.remember();
-        self.change(gap, |mirror| mirror.is_pinned = is_pinned);
+        self.change([(gap, is_pinned)].into(), |mirror, is_pinned| mirror.is_pinned = is_pinned);
     }
 
     /// Asks the library for one line, and makes all of its flips as a single edit.
     pub fn join(&mut self) -> Result<Kolam, stet::Error<Problem>> {
         let kolam = stet_kolam::join(&self.design)?;
         if !kolam.flips.is_empty() {
-            self.remember();
-        }
-        for flip in &kolam.flips {
-            self.change(&flip.gap, |mirror| mirror.setting = flip.to);
+            self.set_mirrors(kolam.flips.iter().map(|flip| (&flip.gap, flip.to)).collect());
         }
         Ok(kolam)
     }
@@ -52,13 +48,27 @@ impl Editor {
         self.past.push(self.design.clone());
     }
 
-    /// A design may list a gap more than once, and changing only one would put them in conflict. A
-    /// gap that it doesn't list has a flat mirror, which this adds to the list.
-    fn change(&mut self, gap: &Gap, edit: impl Fn(&mut Mirror)) {
-        let mirrors = &mut self.design.mirrors;
-        if !mirrors.iter().any(|mirror| mirror.gap == *gap) {
-            mirrors.push(Mirror { gap: gap.clone(), setting: Setting::Flat, is_pinned: false });
+    fn set_mirrors(&mut self, settings: BTreeMap<&Gap, Setting>) {
+        self.change(settings, |mirror, setting| mirror.setting = setting);
+    }
+
+    /// Gives the mirrors in these gaps their new values, as one edit and in one pass.
+    fn change<T: Copy>(&mut self, values: BTreeMap<&Gap, T>, set: fn(&mut Mirror, T)) {
+        self.remember();
+
+        // A design may list a gap more than once, and changing only one would make a conflict.
+        let mut unlisted = values.clone();
+        for mirror in &mut self.design.mirrors {
+            if let Some(&value) = values.get(&mirror.gap) {
+                set(mirror, value);
+                unlisted.remove(&mirror.gap);
+            }
         }
-        mirrors.iter_mut().filter(|mirror| mirror.gap == *gap).for_each(edit);
+
+        for (gap, value) in unlisted {
+            let mut mirror = Mirror { gap: gap.clone(), setting: Setting::Flat, is_pinned: false };
+            set(&mut mirror, value);
+            self.design.mirrors.push(mirror);
+        }
     }
 }
