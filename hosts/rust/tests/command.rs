@@ -1,7 +1,7 @@
 use std::{
     fs,
     path::{Path, PathBuf},
-    process::Command,
+    process::{Command, Stdio},
 };
 
 /// An empty folder for one test.
@@ -108,4 +108,19 @@ fn a_file_is_replaced_just_when_it_is_empty_or_a_picture_however_it_is_reached()
         }
     }
     assert_eq!(wrong, []);
+}
+
+#[test]
+fn the_picture_is_drawn_when_the_report_is_not_read_to_its_end() {
+    // This report is too long to fit in a pipe.
+    let sketch = ["o"; 5_000].join("|");
+    let (_, picture) = draw("read", &sketch);
+
+    let folder = folder("unread");
+    let mut command = command(&folder, &sketch, "picture.svg");
+    let mut child = command.stdout(Stdio::piped()).stderr(Stdio::piped()).spawn().unwrap();
+    drop(child.stdout.take());
+    let output = child.wait_with_output().unwrap();
+    assert!(output.status.success() && output.stderr.is_empty(), "{output:?}");
+    assert!(read(&folder, "picture.svg") == picture);
 }
