@@ -124,3 +124,39 @@ fn the_picture_is_drawn_when_the_report_is_not_read_to_its_end() {
     assert!(output.status.success() && output.stderr.is_empty(), "{output:?}");
     assert!(read(&folder, "picture.svg") == picture);
 }
+
+#[cfg(target_os = "linux")]
+#[test]
+fn the_picture_comes_first_and_a_failure_of_either_output_is_explained() {
+    let full = "No space left on device (os error 28)";
+    let mut wrong = vec![];
+    for sketch in ["o", "o|o", "o!o", "o!o|o", "o   o"] {
+        let (report, picture) = draw("working", sketch);
+        for (is_picture_full, is_report_full) in
+            [(false, false), (false, true), (true, false), (true, true)]
+        {
+            let folder = folder("failing");
+            let place = |is_full, name| if is_full { "/dev/full" } else { name };
+            fs::write(folder.join("picture.svg"), "").unwrap();
+            fs::write(folder.join("report.txt"), "").unwrap();
+            let stdout =
+                fs::File::create(folder.join(place(is_report_full, "report.txt"))).unwrap();
+            let mut command = command(&folder, sketch, place(is_picture_full, "picture.svg"));
+            let output = command.stdout(stdout).output().unwrap();
+
+            let expected = match (is_picture_full, is_report_full) {
+                (true, _) => (1, format!("threshold: can't write /dev/full: {full}\n"), "", ""),
+                (_, true) => {
+                    (1, format!("threshold: can't print the report: {full}\n"), &picture[..], "")
+                }
+                _ => (0, String::new(), &picture[..], &report[..]),
+            };
+            let (drawn, printed) = (read(&folder, "picture.svg"), read(&folder, "report.txt"));
+            let complaint = String::from_utf8(output.stderr).unwrap();
+            if (output.status.code().unwrap(), complaint, &drawn[..], &printed[..]) != expected {
+                wrong.push((sketch, is_picture_full, is_report_full));
+            }
+        }
+    }
+    assert_eq!(wrong, []);
+}
