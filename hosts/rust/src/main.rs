@@ -1,13 +1,14 @@
-//! Joins the design in a sketch, says what was flipped, and draws the result.
+//! Joins the design in a sketch, draws the result, and says what was flipped.
 
 use std::{
     env,
     error::Error,
-    fs, io,
+    fs,
+    io::{self, Write},
     path::{Path, PathBuf},
     process::ExitCode,
 };
-use stet_kolam::{Gap, Line};
+use stet_kolam::{Flip, Gap, Kolam, Line};
 use threshold::{editor::Editor, sketch, svg};
 
 fn main() -> ExitCode {
@@ -30,25 +31,34 @@ fn draw(sketch_file: &Path, picture_file: &Path) -> Result<(), Box<dyn Error>> {
         .map_err(|error| format!("can't read {}: {error}", sketch_file.display()))?;
     let mut editor = Editor::new(sketch::parse(&text)?);
     let kolam = editor.join()?;
-    for flip in &kolam.flips {
-        println!("Flip the mirror {}: {:?} to {:?}.", describe(&flip.gap), flip.from, flip.to);
-    }
-    let loops = match kolam.line {
-        Line::One(strokes) => {
-            println!("One line, of {} strokes.", strokes.len());
-            vec![strokes]
-        }
-        Line::Apart { loops, blocking_pins } => {
-            println!("{} loops remain apart.", loops.len());
-            for gap in &blocking_pins {
-                println!("Unpinning the mirror {} would join two.", describe(gap));
-            }
-            loops
-        }
+    let loops = match &kolam.line {
+        Line::One(strokes) => std::slice::from_ref(strokes),
+        Line::Apart { loops, .. } => loops,
     };
-    save_picture(picture_file, &svg::render(editor.design(), &loops))
+    save_picture(picture_file, &svg::render(editor.design(), loops))
         .map_err(|error| format!("can't write {}: {error}", picture_file.display()))?;
-    Ok(())
+
+    match report(&kolam, io::stdout().lock()) {
+        // A reader such as `head` may stop when it has seen enough.
+        Err(error) if error.kind() == io::ErrorKind::BrokenPipe => Ok(()),
+        other => other.map_err(|error| format!("can't print the report: {error}").into()),
+    }
+}
+
+fn report(kolam: &Kolam, mut out: impl Write) -> io::Result<()> {
+    for Flip { gap, from, to } in &kolam.flips {
+        writeln!(out, "Flip the mirror {}: {from:?} to {to:?}.", describe(gap))?;
+    }
+    match &kolam.line {
+        Line::One(strokes) => writeln!(out, "One line, of {} strokes.", strokes.len())?,
+        Line::Apart { loops, blocking_pins } => {
+            writeln!(out, "{} loops remain apart.", loops.len())?;
+            for gap in blocking_pins {
+                writeln!(out, "Unpinning the mirror {} would join two.", describe(gap))?;
+            }
+        }
+    }
+    out.flush()
 }
 
 /// Replaces only an earlier picture, so that a slip on the command line can't cost her a sketch.
