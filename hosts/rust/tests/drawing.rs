@@ -1,5 +1,5 @@
 use stet_kolam::{loops, stet, Dot, Gap, Problem};
-use threshold::{sketch, svg};
+use threshold::{editor::Editor, sketch, svg};
 
 fn picture(text: &str) -> String {
     let design = sketch::parse(text).unwrap();
@@ -35,6 +35,14 @@ fn a_mirror_is_drawn_as_it_stands_and_a_pin_is_colored() {
     assert!(picture("o=o").contains("x1='0.375' y1='0' x2='0.625' y2='0' stroke='#ff7b29'"));
     assert!(picture("o\n-\no").contains("x1='-0.125' y1='0.5' x2='0.125' y2='0.5'"));
     assert!(picture("oxo").contains("cx='0.5' cy='0' r='0.11' fill='#ff7b29'"));
+}
+
+#[test]
+fn an_unpinned_crossing_leaves_no_mark() {
+    let mut editor = Editor::new(sketch::parse("oxo").unwrap());
+    editor.set_pin(&Gap::EastOf(Dot { column: 0, row: 0 }), false);
+    let svg = svg::render(editor.design(), &loops(editor.design()).unwrap());
+    assert_eq!(svg.matches("<circle").count(), 2);
 }
 
 #[test]
