@@ -1,4 +1,5 @@
-use stet_kolam::{loops, stet, Dot, Gap, Problem};
+use std::collections::BTreeSet;
+use stet_kolam::{loops, stet, Design, Dot, Gap, Mirror, Problem, Setting};
 use threshold::{editor::Editor, sketch, svg};
 
 fn picture(text: &str) -> String {
@@ -43,6 +44,37 @@ fn an_unpinned_crossing_leaves_no_mark() {
     editor.set_pin(&Gap::EastOf(Dot { column: 0, row: 0 }), false);
     let svg = svg::render(editor.design(), &loops(editor.design()).unwrap());
     assert_eq!(svg.matches("<circle").count(), 2);
+}
+
+#[test]
+fn a_picture_shows_what_is_in_each_gap_and_not_how_it_was_listed() {
+    let corner = Dot { column: 0, row: 0 };
+    let choices = |gap: Gap| {
+        [Setting::Flat, Setting::Across, Setting::Along]
+            .map(|setting| {
+                [false, true].map(|is_pinned| Mirror { gap: gap.clone(), setting, is_pinned })
+            })
+            .concat()
+    };
+    let marks = |mirrors: Vec<Mirror>| {
+        let design = Design { mirrors, ..sketch::parse("o o\n\no").unwrap() };
+        let svg = svg::render(&design, &loops(&design).unwrap());
+        svg.lines().map(String::from).collect::<BTreeSet<_>>()
+    };
+
+    let mut pictures = BTreeSet::new();
+    for east in choices(Gap::EastOf(corner.clone())) {
+        for south in choices(Gap::SouthOf(corner.clone())) {
+            let mut shortest = vec![east.clone(), south.clone()];
+            shortest.retain(|mirror| mirror.is_pinned || mirror.setting != Setting::Flat);
+            let picture = marks(shortest);
+            assert!(
+                marks(vec![south.clone(), east.clone(), south.clone()]) == picture,
+                "{east:?} {south:?}"
+            );
+            assert!(pictures.insert(picture), "{east:?} and {south:?} look like something else");
+        }
+    }
 }
 
 #[test]
