@@ -27,7 +27,7 @@ pub fn render(design: &Design, loops: &[Vec<Stroke>]) -> String {
     for (x, y) in design.dots.iter().map(center) {
         svg += &format!("<circle cx='{x}' cy='{y}' r='0.07' fill='{RICE_FLOUR}'/>\n");
     }
-    svg.extend(design.mirrors.iter().map(mirror_mark));
+    svg.extend(design.mirrors.iter().filter(|mirror| is_shown(mirror)).map(mirror_mark));
     for (strokes, color) in loops.iter().zip(LOOP_COLORS.iter().cycle()) {
         svg += &format!("<path d='{}' stroke='{color}' stroke-width='0.06'/>\n", outline(strokes));
     }
@@ -57,6 +57,11 @@ fn outline(strokes: &[Stroke]) -> String {
         }
     }
     path + " Z"
+}
+
+/// A flat mirror that isn't pinned is just an empty gap.
+fn is_shown(mirror: &Mirror) -> bool {
+    mirror.is_pinned || mirror.setting != Setting::Flat
 }
 
 fn mirror_mark(mirror: &Mirror) -> String {
