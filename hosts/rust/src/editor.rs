@@ -65,6 +65,7 @@ impl Editor {
             }
         }
 
+        // A gap that it doesn't list has a flat mirror that isn't pinned.
         for (gap, value) in unlisted {
             let mut mirror = Mirror { gap: gap.clone(), setting: Setting::Flat, is_pinned: false };
             set(&mut mirror, value);

@@ -63,8 +63,8 @@ fn a_picture_shows_what_is_in_each_gap_and_not_how_it_was_listed() {
     };
 
     let mut pictures = BTreeSet::new();
-    for east in choices(Gap::EastOf(corner.clone())) {
-        for south in choices(Gap::SouthOf(corner.clone())) {
+    for east in choices(Gap::EastOf(corner)) {
+        for south in choices(Gap::SouthOf(corner)) {
             let mut shortest = vec![east.clone(), south.clone()];
             shortest.retain(|mirror| mirror.is_pinned || mirror.setting != Setting::Flat);
             let picture = marks(shortest);

@@ -43,7 +43,7 @@ fn every_step_keeps_pace_with_the_library_on_every_kind_of_design() {
     let mut slow = vec![];
     for (name, text) in &sketches {
         let design = sketch::parse(text).unwrap();
-        let (gap, traced) = (Gap::EastOf(design.dots[0].clone()), loops(&design).unwrap());
+        let (gap, traced) = (Gap::EastOf(design.dots[0]), loops(&design).unwrap());
         let steps: [(&str, &dyn Fn()); 4] = [
             ("read", &|| drop(sketch::parse(text))),
             ("join", &|| drop(Editor::new(design.clone()).join())),
