@@ -6,6 +6,14 @@
   To keep that promise, an empty gap counts as an unpinned mirror that lies flat, and flipping it
   stands it up. That's a last resort, after turning the mirrors that she placed. To keep a crossing,
   she pins it.
+- **Should dots that only touch at a corner share a line?** Today they can't, so a design in
+  staggered rows comes back as one circle for each dot. The caller can turn such a grid by 45 degrees
+  before it's handed over. Joining them in the library would need a new kind of gap.
+- **May she turn a pinned mirror by hand?** Joining never moves one, but the Rust editor's
+  `set_mirror` does, and leaves it pinned. It could make her unpin it first.
+- **Does each loop that remains need a color of its own?** The picture has six, and repeats them, so
+  the first loop and the seventh can cross and look like one. It could choose colors by which loops
+  meet, or show one loop at a time.
 
 ## What must always hold
 1. A mirror that I pinned never moves.
@@ -32,3 +40,8 @@
   other are chosen as a set, and a larger set comes before a smaller one that's nearer the middle.
 - The middle is that of the smallest rectangle that holds the dots, and distance from it is counted
   along rows and columns.
+- In the Rust caller, an edit changes every mirror that's listed in its gap. If they differ in their
+  pins, setting the mirror doesn't settle that, and she has to pin or unpin it.
+- An unpinned crossing has no mark in the picture, whether or not it's listed.
+- The command saves the picture before it prints its report. It exits with 1 if either fails, unless
+  the report's reader just stopped early. A save that fails may leave part of a picture.

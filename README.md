@@ -72,7 +72,7 @@ The claims are on `join` and `loops`, in kolam.stet. For every design:
   Between them, the loops make each of the four strokes around each dot exactly once.
 - A single line has every dot inside it, and no empty place of the grid. If loops remain, each dot
   is inside at least one. "Inside" means that a ray from the dot crosses the loop an odd number of
-  times.
+  times, so a line that winds twice around a hole doesn't have it inside.
 - Loops are reported as apart only if there are at least two, and no setting of the unpinned mirrors
   could join any two of them. Otherwise there's one line.
 - Each blocking pin is a mirror that she pinned, and is listed once. They're exactly the mirrors
@@ -99,4 +99,6 @@ Where the proofs stop:
 - That the order of the input, and listing a dot or a mirror twice, make no difference to the
   answer.
 - That with no blocking pins, there's one loop for each island of dots.
-- The wording of a refusal, and all of the Rust caller, on designs of up to 100 by 100.
+- The wording of a refusal.
+- All of the Rust caller: its edits and undo, its picture, which files it may replace, a full disk
+  and a closed pipe. Its speed is compared with the library's, and it's run on a million dots.
