@@ -1,19 +1,7 @@
 # Notes
 
 ## Open questions
-- **May the library stand a mirror up in a gap that she left empty?** The spec speaks only of
-  flipping mirrors, but it also says that only her pins or her dots can make one line impossible.
-  To keep that promise, an empty gap counts as an unpinned mirror that lies flat, and flipping it
-  stands it up. That's a last resort, after turning the mirrors that she placed. To keep a crossing,
-  she pins it.
-- **Should dots that only touch at a corner share a line?** Today they can't, so a design in
-  staggered rows comes back as one circle for each dot. The caller can turn such a grid by 45 degrees
-  before it's handed over. Joining them in the library would need a new kind of gap.
-- **May she turn a pinned mirror by hand?** Joining never moves one, but the Rust editor's
-  `set_mirror` does, and leaves it pinned. It could make her unpin it first.
-- **Does each loop that remains need a color of its own?** The picture has six, and repeats them, so
-  the first loop and the seventh can cross and look like one. It could choose colors by which loops
-  meet, or show one loop at a time.
+None.
 
 ## What must always hold
 1. A mirror that I pinned never moves.
@@ -22,12 +10,16 @@
 4. It goes around every dot, and I never draw a stroke twice.
 5. I'm told that one line is impossible only when no setting of my unpinned mirrors would make one,
    and then I'm shown every loop that remains.
+6. If I follow only a lesson's start, moves and times, I draw exactly my design's loops, each stroke
+   once, and each loop ends where it began.
+7. No shorter list of whole moves would do as the repeat.
 
 ## Other rules
 - Dots sit on a square grid. Two dots are neighbors only if they're side by side in a row or a
   column, so dots that touch at a corner can't share a line.
 - A flip gives a standing mirror a quarter turn, or stands a flat one up like a wall between its
-  dots. No mirror is taken away, and as few as possible are added.
+  dots. An empty gap counts as an unpinned flat mirror. No mirror is taken away, and as few as
+  possible are added.
 - If one line is impossible, the loops that can be joined still are.
 - A design with no dots, a mirror without a dot on each side, or two different mirrors in one gap is
   refused. Of several faulty gaps, the refusal names the one whose dot comes first in reading order,
@@ -42,6 +34,28 @@
   along rows and columns.
 - In the Rust caller, an edit changes every mirror that's listed in its gap. If they differ in their
   pins, setting the mirror doesn't settle that, and she has to pin or unpin it.
+- She may turn a pinned mirror by hand, and it stays pinned.
+- The picture has six colors for its loops, and repeats them.
 - An unpinned crossing has no mark in the picture, whether or not it's listed.
 - The command saves the picture before it prints its report. It exits with 1 if either fails, unless
   the report's reader just stopped early. A save that fails may leave part of a picture.
+
+## Rules of a lesson
+- A lesson is for the design as it stands, and flips nothing. The command joins the design first.
+- A stroke's kind is what the line does at its end, in the direction that it's taught. A move is a
+  whole run of one kind, even across the place where the preview starts, and is never split.
+- Moves repeat only if their kinds, sides and counts all match.
+- The loop with her chosen stroke comes first, in her direction. The others keep the preview's order
+  and direction. Each starts where the move that holds her stroke, or else its first stroke, begins.
+  A loop that's a single move starts at that very stroke.
+- A faulty design is refused first, whatever the start. Then a start with no dot is refused.
+- Each of `--practice`, `--start` and `--upto` prints the lesson and draws the arrowheads. Moves are
+  numbered from 1, through every repeat and on into the next loop.
+- An unknown, malformed or repeated option exits with 2, and a refused start with 1. Neither touches
+  the picture. An option's name in the place of a file is malformed, and so is a column or a row
+  that doesn't fit in 32 bits. `--upto` takes any number of digits.
+- The bright line covers whole strokes, from one side of a cell to another, so it can begin or end
+  halfway through a bend. An arrowhead is on the middle of its loop's first stroke, at the corner
+  that the start names. Dots, mirrors and arrowheads are never faint.
+- In a lesson's picture, the loops take their colors in the order taught.
+- A lesson for a million dots takes no longer than joining them.
