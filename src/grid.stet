@@ -79,6 +79,11 @@ pub fn Gap.is_between(self, dots: Set<Dot>) -> Bool {
 // The same stroke, drawn the other way.
 pub fn Stroke.reversed(self) -> Stroke { Stroke { dot: @dot, from: @to, to: @from } }
 
+// Whether this stroke goes clockwise around its dot.
+pub fn Stroke.is_clockwise(self) -> Bool {
+  (@from, @to) is (:west, :north) | (:north, :east) | (:east, :south) | (:south, :west)
+}
+
 pub fn Stroke.corner(self) -> Corner {
   Corner {
     dot: @dot,
