@@ -10,6 +10,7 @@ import ./src/joining {
   Flip, after, cannot_be_joined, each_joins_two_loops, is_allowed, join_loops, needs_standing_up,
   remaining_loops_cannot_be_joined,
 }
+import ./src/teaching { LoopLesson, teach }
 import ./src/tracing { Loop, Tracing, is_drawing, too_many_loops }
 
 must only panic explicitly
@@ -145,4 +146,9 @@ export fn loops(design: Design) -> List<Loop> fails Problem {
   claim if succeeds { is_drawing(Board.of(design), result) }
 
   Tracing.of(Board.of(design)).loops
+}
+
+// Teaches each loop of a design as it stands, without flipping anything.
+export fn lesson(design: Design) -> List<LoopLesson> fails Problem {
+  Tracing.of(Board.of(design)).loops.map(strokes => teach(strokes))
 }
