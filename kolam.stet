@@ -10,7 +10,7 @@ import ./src/joining {
   Flip, after, cannot_be_joined, each_joins_two_loops, is_allowed, join_loops, needs_standing_up,
   remaining_loops_cannot_be_joined,
 }
-import ./src/teaching { LoopLesson, teach }
+import ./src/teaching { LoopLesson, Start, teach }
 import ./src/tracing { Loop, Tracing, is_drawing, too_many_loops }
 
 must only panic explicitly
@@ -148,7 +148,10 @@ export fn loops(design: Design) -> List<Loop> fails Problem {
   Tracing.of(Board.of(design)).loops
 }
 
-// Teaches each loop of a design as it stands, without flipping anything.
-export fn lesson(design: Design) -> List<LoopLesson> fails Problem {
-  Tracing.of(Board.of(design)).loops.map(strokes => teach(strokes))
+// Teaches each loop of a design as it stands, without flipping anything. If she chooses a stroke,
+// its loop comes first, in her direction, from the beginning of the move that holds it.
+export fn lesson(design: Design, chosen: Start?) -> List<LoopLesson> fails Problem {
+  board = Board.of(design)
+  if chosen is some(start) and not board.dots.has(start.dot) { fail :no_dot_at_start(start.dot) }
+  Tracing.of(board, chosen?.stroke()).loops.map(strokes => teach(strokes))
 }

@@ -20,13 +20,15 @@ pub data Mirror { gap: Gap, setting: Setting, is_pinned: Bool }
 // isn't pinned.
 pub data Design { dots: List<Dot>, mirrors: List<Mirror> }
 
-// Why a design was refused.
+// Why a design, or the start of a lesson, was refused.
 pub type Problem =
   | no_dots
   // This mirror doesn't have a dot on each side.
   | stray_mirror(Gap)
   // This gap is listed twice, with different settings or pins.
   | conflicting_mirrors(Gap)
+  // She chose to start a lesson here, where the design has no dot.
+  | no_dot_at_start(Dot)
 
 pub Problem is Shown {
   fn text(self) -> Text {
@@ -34,6 +36,7 @@ pub Problem is Shown {
       :no_dots => "the design has no dots"
       :stray_mirror(gap) => "the mirror {describe(gap)} isn't between two dots"
       :conflicting_mirrors(gap) => "there are two different mirrors {describe(gap)}"
+      :no_dot_at_start(dot) => "there's no dot to start from at column {dot.column}, row {dot.row}"
     }
   }
 }
@@ -63,6 +66,7 @@ pub spec fn Design.has_first(self, problem: Problem) -> Bool {
     :stray_mirror(gap) => @has_stray_at(gap) and @is_sound_before(gap)
     :conflicting_mirrors(gap) =>
       @has_conflict_at(gap) and not @has_stray_at(gap) and @is_sound_before(gap)
+    :no_dot_at_start(_) => false
   }
 }
 

@@ -37,6 +37,17 @@ fn Start.of(stroke: Stroke) -> Start {
   Start { dot: stroke.dot, corner, direction }
 }
 
+pub fn Start.stroke(self) -> Stroke {
+  clockwise = match @corner {
+    :north_east => Stroke { dot: @dot, from: :north, to: :east }
+    :south_east => Stroke { dot: @dot, from: :east, to: :south }
+    :south_west => Stroke { dot: @dot, from: :south, to: :west }
+    :north_west => Stroke { dot: @dot, from: :west, to: :north }
+  }
+
+  if @direction == :clockwise { clockwise } else { clockwise.reversed() }
+}
+
 // Teaches a loop from the beginning of the move that holds its first stroke.
 pub fn teach(traced: [Stroke]) -> LoopLesson {
   proved require traced.size > 0

@@ -61,12 +61,16 @@ pub spec fn Tracing.labels(self, board: Board) -> Bool {
     }
 }
 
-pub fn Tracing.of(board: Board) -> Tracing {
+// The first loop begins with `first`, if that's given. Each of the others sets off clockwise, from
+// the first corner that's left in reading order.
+pub fn Tracing.of(board: Board, first: Stroke? = none) -> Tracing {
+  proved require if first is some(stroke) { board.dots.has(stroke.dot) }
   claim is_drawing(board, result.loops)
   claim result.labels(board)
   claim is_index(result.loop_at, result.loops)
 
   var loops = List<Loop>(), loop_at = Map<Corner, LoopIndex>()
+  if first is some(stroke) { add_loop(board, stroke, edit loops, edit loop_at) }
   for dot in board.dots {
     invariant is_traced_so_far(board, loops, loop_at)
     invariant every corner: Corner {
