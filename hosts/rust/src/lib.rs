@@ -1,6 +1,8 @@
 //! A small drawing application on top of the kolam library.
 
 pub mod editor;
+pub mod options;
+pub mod practice;
 pub mod sketch;
 pub mod svg;
 

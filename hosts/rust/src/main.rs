@@ -1,23 +1,35 @@
-//! Joins the design in a sketch, draws the result, and says what was flipped.
+//! Joins the design in a sketch, draws the result, and says what was flipped. With any option, it
+//! also teaches her the line.
 
 use std::{
     env,
     error::Error,
+    ffi::OsString,
     fs,
-    io::{self, Write},
-    path::{Path, PathBuf},
+    io::{self, BufWriter, Write},
+    path::Path,
     process::ExitCode,
 };
-use stet_kolam::{Flip, Gap, Kolam, Line};
-use threshold::{editor::Editor, sketch, svg};
+use stet_kolam::{lesson, Flip, Gap, Kolam, Line, LoopLesson};
+use threshold::{
+    editor::Editor,
+    options::{self, Practice},
+    practice, sketch, svg,
+};
+
+const USAGE: &str = "usage: threshold SKETCH.txt PICTURE.svg [--practice] \
+                     [--start COLUMN,ROW,ne|se|sw|nw,clockwise|anticlockwise]";
 
 fn main() -> ExitCode {
-    let args: Vec<_> = env::args_os().skip(1).map(PathBuf::from).collect();
-    let [sketch_file, picture_file] = &args[..] else {
-        eprintln!("usage: threshold SKETCH.txt PICTURE.svg");
-        return ExitCode::from(2);
+    let args: Vec<_> = env::args_os().skip(1).collect();
+    let (sketch_file, picture_file, practice) = match read_args(&args) {
+        Ok(request) => request,
+        Err(mistake) => {
+            eprintln!("threshold: {mistake}\n{USAGE}");
+            return ExitCode::from(2);
+        }
     };
-    match draw(sketch_file, picture_file) {
+    match draw(sketch_file, picture_file, practice) {
         Ok(()) => ExitCode::SUCCESS,
         Err(error) => {
             eprintln!("threshold: {error}");
@@ -26,7 +38,22 @@ fn main() -> ExitCode {
     }
 }
 
-fn draw(sketch_file: &Path, picture_file: &Path) -> Result<(), Box<dyn Error>> {
+fn read_args(args: &[OsString]) -> Result<(&Path, &Path, Option<Practice>), String> {
+    // If she forgets the picture's name, it mustn't be saved as "--practice".
+    let is_file = |arg: &OsString| options::NAMES.iter().all(|name| arg != name);
+    match args {
+        [sketch_file, picture_file, rest @ ..] if is_file(sketch_file) && is_file(picture_file) => {
+            Ok((sketch_file.as_ref(), picture_file.as_ref(), options::parse(rest)?))
+        }
+        _ => Err("name the sketch and the picture first".into()),
+    }
+}
+
+fn draw(
+    sketch_file: &Path,
+    picture_file: &Path,
+    practice: Option<Practice>,
+) -> Result<(), Box<dyn Error>> {
     let text = fs::read_to_string(sketch_file)
         .map_err(|error| format!("can't read {}: {error}", sketch_file.display()))?;
     let mut editor = Editor::new(sketch::parse(&text)?);
@@ -35,17 +62,21 @@ fn draw(sketch_file: &Path, picture_file: &Path) -> Result<(), Box<dyn Error>> {
         Line::One(strokes) => std::slice::from_ref(strokes),
         Line::Apart { loops, .. } => loops,
     };
+    let lessons = match practice {
+        Some(Practice { start }) => lesson(editor.design(), start.as_ref())?,
+        None => vec![],
+    };
     save_picture(picture_file, &svg::render(editor.design(), loops))
         .map_err(|error| format!("can't write {}: {error}", picture_file.display()))?;
 
-    match report(&kolam, io::stdout().lock()) {
+    match report(&kolam, &lessons, BufWriter::new(io::stdout().lock())) {
         // A reader such as `head` may stop when it has seen enough.
         Err(error) if error.kind() == io::ErrorKind::BrokenPipe => Ok(()),
         other => other.map_err(|error| format!("can't print the report: {error}").into()),
     }
 }
 
-fn report(kolam: &Kolam, mut out: impl Write) -> io::Result<()> {
+fn report(kolam: &Kolam, lessons: &[LoopLesson], mut out: impl Write) -> io::Result<()> {
     for Flip { gap, from, to } in &kolam.flips {
         writeln!(out, "Flip the mirror {}: {from:?} to {to:?}.", describe(gap))?;
     }
@@ -58,6 +89,7 @@ fn report(kolam: &Kolam, mut out: impl Write) -> io::Result<()> {
             }
         }
     }
+    practice::print(lessons, &mut out)?;
     out.flush()
 }
 

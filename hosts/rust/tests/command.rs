@@ -28,8 +28,12 @@ fn read(folder: &Path, name: &str) -> String {
 
 /// Runs the program on a sketch, and returns what it printed and what it drew.
 fn draw(name: &str, sketch: &str) -> (String, String) {
+    draw_with(name, sketch, &[])
+}
+
+fn draw_with(name: &str, sketch: &str, options: &[&str]) -> (String, String) {
     let folder = folder(name);
-    let output = command(&folder, sketch, "picture.svg").output().unwrap();
+    let output = command(&folder, sketch, "picture.svg").args(options).output().unwrap();
     assert!(output.status.success(), "{output:?}");
     (String::from_utf8(output.stdout).unwrap(), read(&folder, "picture.svg"))
 }
@@ -159,4 +163,113 @@ fn the_picture_comes_first_and_a_failure_of_either_output_is_explained() {
         }
     }
     assert_eq!(wrong, []);
+}
+
+/// A 2 by 2 with a pinned mirror along each pair, which makes an outer loop and an inner one.
+const RING: &str = "o=o\n! !\no=o";
+
+/// What the program prints after the report that it gives without options.
+fn printed_lesson(name: &str, sketch: &str, options: &[&str]) -> String {
+    let (report, _) = draw(name, sketch);
+    draw_with(name, sketch, options).0.strip_prefix(&report).unwrap().into()
+}
+
+#[test]
+fn moves_are_numbered_through_every_repeat_and_on_into_the_next_loop() {
+    assert_eq!(
+        printed_lesson("numbered", RING, &["--practice"]),
+        "\nLoop 1: start south-west of column 0, row 0, going clockwise.\n\
+         1. Round right, 2 strokes.\n\
+         2. Swerve left, 1 stroke.\n\
+         Do that 4 times, for moves 1 to 8.\n\
+         \nLoop 2: start south-east of column 0, row 0, going clockwise.\n\
+         9. Swerve left, 4 strokes.\n\
+         Do that once.\n"
+    );
+}
+
+#[test]
+fn the_lesson_is_for_the_joined_design_and_a_start_alone_asks_for_it() {
+    let expected = "\nLoop 1: start north-east of column 0, row 0, going anticlockwise.\n\
+                    1. Round left, 3 strokes.\n\
+                    2. Swerve right, 1 stroke.\n\
+                    Do that twice, for moves 1 to 4.\n";
+    let start = "0,0,nw,anticlockwise";
+    assert_eq!(printed_lesson("joined", "o|o", &["--start", start]), expected);
+    assert_eq!(printed_lesson("joined", "o|o", &["--start", start, "--practice"]), expected);
+}
+
+#[test]
+fn each_corner_and_direction_can_be_chosen_by_column_and_row() {
+    let corners =
+        [("ne", "north-east"), ("se", "south-east"), ("sw", "south-west"), ("nw", "north-west")];
+    for (corner, words) in corners {
+        for direction in ["clockwise", "anticlockwise"] {
+            let start = format!("2,1,{corner},{direction}");
+            let lesson = printed_lesson("chosen", "\n\n    o", &["--start", &start]);
+            let heading = format!("Loop 1: start {words} of column 2, row 1, going {direction}.");
+            assert_eq!(lesson.lines().nth(1), Some(&heading[..]));
+        }
+    }
+}
+
+/// Runs the program where there's an earlier picture, which it mustn't touch, and returns its exit
+/// code and the first line of its complaint.
+fn refusal(name: &str, sketch: &str, picture_file: &str, options: &[&str]) -> (i32, String) {
+    let folder = folder(name);
+    fs::write(folder.join("picture.svg"), "<svg>earlier</svg>").unwrap();
+    let output = command(&folder, sketch, picture_file).args(options).output().unwrap();
+    assert_eq!(read(&folder, "picture.svg"), "<svg>earlier</svg>", "{options:?}");
+    assert_eq!(fs::read_dir(&folder).unwrap().count(), 2, "{options:?}");
+    assert_eq!(output.stdout, b"", "{options:?}");
+    let complaint = String::from_utf8(output.stderr).unwrap();
+    (output.status.code().unwrap(), complaint.lines().next().unwrap().into())
+}
+
+#[test]
+fn a_refused_start_exits_with_1_after_any_fault_of_the_design() {
+    let no_dot = "there's no dot to start from at";
+    for (sketch, start, reason) in [
+        ("o|o", "5,6,ne,clockwise", &format!("{no_dot} column 5, row 6")[..]),
+        ("o|o", "-1,0,ne,clockwise", &format!("{no_dot} column -1, row 0")),
+        ("", "5,5,ne,clockwise", "the design has no dots"),
+        ("o|", "5,5,ne,clockwise", "the mirror east of column 0, row 0 isn't between two dots"),
+    ] {
+        let expected = (1, format!("threshold: {reason}"));
+        assert_eq!(refusal("refused", sketch, "picture.svg", &["--start", start]), expected);
+    }
+}
+
+#[test]
+fn an_unknown_malformed_or_repeated_option_exits_with_2() {
+    let start = "0,0,ne,clockwise";
+    let bad_start = "--start needs one like 2,1,ne,clockwise";
+    let mistakes: &[(&[&str], &str)] = &[
+        (&["--practise"], "\"--practise\" isn't an option"),
+        (&["--practice", "third.txt"], "\"third.txt\" isn't an option"),
+        (&["--practice", "--practice"], "--practice is given twice"),
+        (&["--start", start, "--practice", "--start", start], "--start is given twice"),
+        (&["--start"], bad_start),
+        (&["--start", "--practice"], bad_start),
+        (&["--start", "0,0,ne"], bad_start),
+        (&["--start", "0,0,ne,clockwise,"], bad_start),
+        (&["--start", "0,0,n,clockwise"], bad_start),
+        (&["--start", "0,0,ne,left"], bad_start),
+        (&["--start", "0,,ne,clockwise"], bad_start),
+        (&["--start", "0.5,0,ne,clockwise"], bad_start),
+        (&["--start", "4294967296,0,ne,clockwise"], bad_start),
+    ];
+    for (options, reason) in mistakes {
+        // The options are read before the sketch is.
+        for sketch in [RING, "o|"] {
+            let expected = (2, format!("threshold: {reason}"));
+            assert_eq!(refusal("mistaken", sketch, "picture.svg", options), expected);
+        }
+    }
+}
+
+#[test]
+fn an_option_is_not_taken_for_the_name_of_the_picture() {
+    let expected = (2, "threshold: name the sketch and the picture first".into());
+    assert_eq!(refusal("forgotten", RING, "--practice", &[]), expected);
 }
