@@ -58,15 +58,16 @@ fn draw(
         .map_err(|error| format!("can't read {}: {error}", sketch_file.display()))?;
     let mut editor = Editor::new(sketch::parse(&text)?);
     let kolam = editor.join()?;
-    let loops = match &kolam.line {
-        Line::One(strokes) => std::slice::from_ref(strokes),
-        Line::Apart { loops, .. } => loops,
+    let design = editor.design();
+    let (picture, lessons) = match (practice, &kolam.line) {
+        (Some(Practice { start }), _) => {
+            let lessons = lesson(design, start.as_ref())?;
+            (svg::render_lesson(design, &lessons), lessons)
+        }
+        (None, Line::One(strokes)) => (svg::render(design, std::slice::from_ref(strokes)), vec![]),
+        (None, Line::Apart { loops, .. }) => (svg::render(design, loops), vec![]),
     };
-    let lessons = match practice {
-        Some(Practice { start }) => lesson(editor.design(), start.as_ref())?,
-        None => vec![],
-    };
-    save_picture(picture_file, &svg::render(editor.design(), loops))
+    save_picture(picture_file, &picture)
         .map_err(|error| format!("can't write {}: {error}", picture_file.display()))?;
 
     match report(&kolam, &lessons, BufWriter::new(io::stdout().lock())) {

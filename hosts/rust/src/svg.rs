@@ -1,6 +1,6 @@
 //! Renders a design and its loops. One unit is the distance between two neighboring dots.
 
-use stet_kolam::{Design, Dot, Gap, Mirror, Setting, Side, Stroke};
+use stet_kolam::{Design, Dot, Gap, LoopLesson, Mirror, Setting, Side, Stroke};
 
 const FLOOR: &str = "#4a1d14";
 const RICE_FLOUR: &str = "#fffaf0";
@@ -15,6 +15,21 @@ const BEND: f64 = std::f64::consts::SQRT_2 / 4.0;
 type Point = (f64, f64);
 
 pub fn render(design: &Design, loops: &[Vec<Stroke>]) -> String {
+    let mut svg = floor(design);
+    svg.extend(colored(loops).map(|(strokes, color)| line(&outline(strokes), color)));
+    svg + "</svg>\n"
+}
+
+/// Draws the loops as they're taught, with an arrowhead at each start.
+pub fn render_lesson(design: &Design, lessons: &[LoopLesson]) -> String {
+    let mut svg = floor(design);
+    svg.extend(colored(lessons).map(|(taught, color)| line(&outline(&taught.strokes), color)));
+    svg.extend(colored(lessons).map(|(taught, color)| arrowhead(&taught.strokes[0], color)));
+    svg + "</svg>\n"
+}
+
+/// Opens a picture, and draws the dots and mirrors.
+fn floor(design: &Design) -> String {
     let (left, width) = span(design.dots.iter().map(|dot| dot.column));
     let (top, height) = span(design.dots.iter().map(|dot| dot.row));
     let mut svg = format!(
@@ -28,10 +43,25 @@ pub fn render(design: &Design, loops: &[Vec<Stroke>]) -> String {
         svg += &format!("<circle cx='{x}' cy='{y}' r='0.07' fill='{RICE_FLOUR}'/>\n");
     }
     svg.extend(design.mirrors.iter().filter(|mirror| is_shown(mirror)).map(mirror_mark));
-    for (strokes, color) in loops.iter().zip(LOOP_COLORS.iter().cycle()) {
-        svg += &format!("<path d='{}' stroke='{color}' stroke-width='0.06'/>\n", outline(strokes));
-    }
-    svg + "</svg>\n"
+    svg
+}
+
+fn colored<T>(loops: &[T]) -> impl Iterator<Item = (&T, &'static str)> {
+    loops.iter().zip(LOOP_COLORS.into_iter().cycle())
+}
+
+fn line(path: &str, color: &str) -> String {
+    format!("<path d='{path}' stroke='{color}' stroke-width='0.06'/>\n")
+}
+
+/// Sits on the middle of a stroke, and is small enough to stay well clear of its dot.
+fn arrowhead(stroke: &Stroke, color: &str) -> String {
+    let ((x, y), (dx, dy)) = (middle(stroke), heading(stroke));
+    let corner = |ahead: f64, aside: f64| {
+        format!("{},{}", x + (ahead * dx - aside * dy) / 32.0, y + (ahead * dy + aside * dx) / 32.0)
+    };
+    let (tip, left, right) = (corner(5.0, 0.0), corner(-2.0, -3.0), corner(-2.0, 3.0));
+    format!("<polygon points='{tip} {left} {right}' fill='{color}'/>\n")
 }
 
 /// Where the picture starts on one axis and how long it is, with a margin of one unit.

@@ -273,3 +273,11 @@ fn an_option_is_not_taken_for_the_name_of_the_picture() {
     let expected = (2, "threshold: name the sketch and the picture first".into());
     assert_eq!(refusal("forgotten", RING, "--practice", &[]), expected);
 }
+
+#[test]
+fn any_option_marks_each_start_with_an_arrowhead() {
+    let arrowheads = |options| draw_with("marked", RING, options).1.matches("<polygon").count();
+    assert_eq!(arrowheads(&[]), 0);
+    assert_eq!(arrowheads(&["--practice"]), 2);
+    assert_eq!(arrowheads(&["--start", "1,1,nw,anticlockwise"]), 2);
+}
