@@ -17,7 +17,7 @@ use threshold::{
     practice, sketch, svg,
 };
 
-const USAGE: &str = "usage: threshold SKETCH.txt PICTURE.svg [--practice] \
+const USAGE: &str = "usage: threshold SKETCH.txt PICTURE.svg [--practice] [--upto N] \
                      [--start COLUMN,ROW,ne|se|sw|nw,clockwise|anticlockwise]";
 
 fn main() -> ExitCode {
@@ -60,9 +60,9 @@ fn draw(
     let kolam = editor.join()?;
     let design = editor.design();
     let (picture, lessons) = match (practice, &kolam.line) {
-        (Some(Practice { start }), _) => {
+        (Some(Practice { start, upto }), _) => {
             let lessons = lesson(design, start.as_ref())?;
-            (svg::render_lesson(design, &lessons), lessons)
+            (svg::render_lesson(design, &lessons, upto), lessons)
         }
         (None, Line::One(strokes)) => (svg::render(design, std::slice::from_ref(strokes)), vec![]),
         (None, Line::Apart { loops, .. }) => (svg::render(design, loops), vec![]),

@@ -1,8 +1,18 @@
-//! Puts a lesson into words. Moves are numbered from 1, through every repeat and on into the next
-//! loop.
+//! Numbers a lesson's moves, and puts it into words. The numbers go from 1, through every repeat and
+//! on into the next loop.
 
 use std::io::{self, Write};
 use stet_kolam::{Direction, Hand, Kind, LoopLesson, Move, Quadrant, Start};
+
+/// How many strokes of each loop she has drawn after the first `upto` moves.
+pub fn strokes_drawn(lessons: &[LoopLesson], upto: usize) -> impl Iterator<Item = usize> + '_ {
+    let mut left = upto;
+    lessons.iter().map(move |LoopLesson { moves, times, .. }| {
+        let made = left.min(moves.len() * times);
+        left -= made;
+        moves.iter().cycle().take(made).map(|each| each.count).sum()
+    })
+}
 
 /// Prints only the first time through each loop's moves.
 pub fn print(lessons: &[LoopLesson], mut out: impl Write) -> io::Result<()> {

@@ -1,5 +1,7 @@
 //! Renders a design and its loops. One unit is the distance between two neighboring dots.
 
+use crate::practice::strokes_drawn;
+use std::ops::Range;
 use stet_kolam::{Design, Dot, Gap, LoopLesson, Mirror, Setting, Side, Stroke};
 
 const FLOOR: &str = "#4a1d14";
@@ -7,6 +9,8 @@ const RICE_FLOUR: &str = "#fffaf0";
 const LOOP_COLORS: [&str; 6] = [RICE_FLOUR, "#ffc93c", "#6fd6c4", "#ff8fab", "#9db8ff", "#b5e06a"];
 const PINNED: &str = "#ff7b29";
 const UNPINNED: &str = "#9c7468";
+const BRIGHT: &str = "";
+const FAINT: &str = " stroke-opacity='0.25'";
 const PIXELS_PER_UNIT: f64 = 64.0;
 
 /// The radius of a bend that meets the middle of a stroke at each end.
@@ -16,14 +20,25 @@ type Point = (f64, f64);
 
 pub fn render(design: &Design, loops: &[Vec<Stroke>]) -> String {
     let mut svg = floor(design);
-    svg.extend(colored(loops).map(|(strokes, color)| line(&outline(strokes), color)));
+    svg.extend(colored(loops).map(|(strokes, color)| line(&outline(strokes), color, BRIGHT)));
     svg + "</svg>\n"
 }
 
-/// Draws the loops as they're taught, with an arrowhead at each start.
-pub fn render_lesson(design: &Design, lessons: &[LoopLesson]) -> String {
-    let mut svg = floor(design);
-    svg.extend(colored(lessons).map(|(taught, color)| line(&outline(&taught.strokes), color)));
+/// Draws the loops as they're taught, with an arrowhead at each start. The first `upto` moves are
+/// bright, or all if that's `None`, and the rest are faint.
+pub fn render_lesson(design: &Design, lessons: &[LoopLesson], upto: Option<usize>) -> String {
+    // The bright line goes on top, so that a faint one of another color doesn't tint it.
+    let (mut svg, mut bright) = (floor(design), String::new());
+    let drawn = strokes_drawn(lessons, upto.unwrap_or(usize::MAX));
+    for ((LoopLesson { strokes, .. }, color), drawn) in colored(lessons).zip(drawn) {
+        if drawn > 0 {
+            bright += &line(&stretch(strokes, 0..drawn), color, BRIGHT);
+        }
+        if drawn < strokes.len() {
+            svg += &line(&stretch(strokes, drawn..strokes.len()), color, FAINT);
+        }
+    }
+    svg += &bright;
     svg.extend(colored(lessons).map(|(taught, color)| arrowhead(&taught.strokes[0], color)));
     svg + "</svg>\n"
 }
@@ -50,8 +65,8 @@ fn colored<T>(loops: &[T]) -> impl Iterator<Item = (&T, &'static str)> {
     loops.iter().zip(LOOP_COLORS.into_iter().cycle())
 }
 
-fn line(path: &str, color: &str) -> String {
-    format!("<path d='{path}' stroke='{color}' stroke-width='0.06'/>\n")
+fn line(path: &str, color: &str, shade: &str) -> String {
+    format!("<path d='{path}' stroke='{color}' stroke-width='0.06'{shade}/>\n")
 }
 
 /// Sits on the middle of a stroke, and is small enough to stay well clear of its dot.
@@ -71,22 +86,54 @@ fn span(places: impl Iterator<Item = i32> + Clone) -> (f64, f64) {
     (low - 1.0, high - low + 2.0)
 }
 
-/// Goes from the middle of each stroke to the middle of the next: straight on where the line
-/// crosses itself, and by a quarter circle where it bounces.
+/// Goes from the middle of each stroke to the middle of the next.
 fn outline(strokes: &[Stroke]) -> String {
     let (x, y) = middle(&strokes[0]);
     let mut path = format!("M {x} {y}");
     for (stroke, next) in strokes.iter().zip(strokes.iter().cycle().skip(1)) {
-        let (before, after) = (heading(stroke), heading(next));
-        let (x, y) = middle(next);
-        if before == after {
-            path += &format!(" L {x} {y}");
-        } else {
-            let is_clockwise = before.0 * after.1 > before.1 * after.0;
-            path += &format!(" A {BEND:.4} {BEND:.4} 0 0 {} {x} {y}", u8::from(is_clockwise));
-        }
+        path += &segment(stroke, next, middle(next));
     }
     path + " Z"
+}
+
+/// The part of a loop's outline that some of its strokes make, from where the first of them begins
+/// to where the last ends.
+fn stretch(strokes: &[Stroke], part: Range<usize>) -> String {
+    if part.len() == strokes.len() {
+        return outline(strokes);
+    }
+    let mut last = &strokes[part.start.checked_sub(1).unwrap_or(strokes.len() - 1)];
+    let following = &strokes[part.end % strokes.len()];
+    let (x, y) = joint(last, &strokes[part.start]);
+    let mut path = format!("M {x} {y}");
+    for stroke in &strokes[part] {
+        path += &segment(last, stroke, middle(stroke));
+        last = stroke;
+    }
+    path + &segment(last, following, joint(last, following))
+}
+
+/// Goes on to a point between the middles of two strokes: straight on where the line crosses
+/// itself, and along a quarter circle where it bounces.
+fn segment(stroke: &Stroke, next: &Stroke, (x, y): Point) -> String {
+    let (before, after) = (heading(stroke), heading(next));
+    if before == after {
+        format!(" L {x} {y}")
+    } else {
+        let is_clockwise = before.0 * after.1 > before.1 * after.0;
+        format!(" A {BEND:.4} {BEND:.4} 0 0 {} {x} {y}", u8::from(is_clockwise))
+    }
+}
+
+/// Where one stroke ends and the next begins. A bend falls short of the side of the cell.
+fn joint(stroke: &Stroke, next: &Stroke) -> Point {
+    let (dot, side) = (center(&stroke.dot), toward(&stroke.to));
+    let (before, after) = (heading(stroke), heading(next));
+    let shortfall = 0.5 - BEND;
+    (
+        dot.0 + (side.0 + (after.0 - before.0) * shortfall) / 2.0,
+        dot.1 + (side.1 + (after.1 - before.1) * shortfall) / 2.0,
+    )
 }
 
 /// A flat mirror that isn't pinned is just an empty gap.

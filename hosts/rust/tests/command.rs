@@ -243,12 +243,20 @@ fn a_refused_start_exits_with_1_after_any_fault_of_the_design() {
 #[test]
 fn an_unknown_malformed_or_repeated_option_exits_with_2() {
     let start = "0,0,ne,clockwise";
-    let bad_start = "--start needs one like 2,1,ne,clockwise";
+    let bad_start = "--start needs a start such as 2,1,ne,clockwise";
+    let bad_count = "--upto needs a number of moves, from 0";
     let mistakes: &[(&[&str], &str)] = &[
         (&["--practise"], "\"--practise\" isn't an option"),
         (&["--practice", "third.txt"], "\"third.txt\" isn't an option"),
         (&["--practice", "--practice"], "--practice is given twice"),
         (&["--start", start, "--practice", "--start", start], "--start is given twice"),
+        (&["--upto", "1", "--upto", "1"], "--upto is given twice"),
+        (&["--upto"], bad_count),
+        (&["--upto", ""], bad_count),
+        (&["--upto", "-1"], bad_count),
+        (&["--upto", "1.5"], bad_count),
+        (&["--upto", "99999999999999999999999x"], bad_count),
+        (&["--start", "9,9,ne,clockwise", "--upto", "x"], bad_count),
         (&["--start"], bad_start),
         (&["--start", "--practice"], bad_start),
         (&["--start", "0,0,ne"], bad_start),
@@ -280,4 +288,56 @@ fn any_option_marks_each_start_with_an_arrowhead() {
     assert_eq!(arrowheads(&[]), 0);
     assert_eq!(arrowheads(&["--practice"]), 2);
     assert_eq!(arrowheads(&["--start", "1,1,nw,anticlockwise"]), 2);
+}
+
+/// How many strokes each path has that's bright, and each that's faint. A path goes through the
+/// middle of each of its strokes, and has two points more if it's open, or one if it's closed.
+fn bright_and_faint(picture: &str) -> (Vec<usize>, Vec<usize>) {
+    let strokes = |is_faint| {
+        let paths = picture.lines().filter(|element| element.starts_with("<path"));
+        paths
+            .filter(|path| path.contains("stroke-opacity") == is_faint)
+            .map(|path| path.matches(['L', 'A']).count() - usize::from(!path.contains('Z')))
+            .collect()
+    };
+    (strokes(false), strokes(true))
+}
+
+#[test]
+fn upto_alone_asks_for_the_lesson_and_counts_on_into_the_next_loop() {
+    let (report, picture) = draw_with("ring", RING, &["--upto", "8"]);
+    assert_eq!(report, draw_with("ring", RING, &["--practice"]).0);
+    assert_eq!(picture.matches("<polygon").count(), 2);
+    assert_eq!(bright_and_faint(&picture), (vec![12], vec![4]));
+
+    let shown = |options| bright_and_faint(&draw_with("ring", RING, options).1);
+    assert_eq!(shown(&["--practice"]), (vec![12, 4], vec![]));
+    assert_eq!(shown(&["--upto", "0"]), (vec![], vec![12, 4]));
+    assert_eq!(shown(&["--upto", "9"]), (vec![12, 4], vec![]));
+    assert_eq!(shown(&["--upto", "2", "--start", "1,1,nw,anticlockwise"]), (vec![4, 2], vec![10]));
+}
+
+#[test]
+fn the_pinwheel_is_seventeen_moves_made_four_times() {
+    let pinwheel = include_str!("../sketches/pinwheel.txt");
+    let (report, picture) = draw_with("pinwheel", pinwheel, &["--upto", "20"]);
+    let (joining, lesson) = report.split_once("\n\n").unwrap();
+    assert_eq!(joining.matches("Flip").count(), 4);
+    assert!(joining.ends_with("One line, of 100 strokes."));
+    assert!(lesson.starts_with(
+        "Loop 1: start south-west of column 3, row 0, going clockwise.\n\
+         1. Round right, 3 strokes.\n\
+         2. Straight, 1 stroke.\n\
+         3. Round left, 1 stroke.\n\
+         4. Straight, 1 stroke.\n\
+         5. Swerve left, 1 stroke.\n"
+    ));
+    assert_eq!(lesson.lines().count(), 1 + 17 + 1);
+    assert!(lesson.ends_with("Do that 4 times, for moves 1 to 68.\n"));
+    assert_eq!(bright_and_faint(&picture), (vec![30], vec![70]));
+
+    for upto in ["68", "500", "99999999999999999999999"] {
+        let (_, picture) = draw_with("pinwheel", pinwheel, &["--upto", upto]);
+        assert_eq!(bright_and_faint(&picture), (vec![100], vec![]));
+    }
 }
