@@ -75,7 +75,7 @@ fn arrowhead(stroke: &Stroke, color: &str) -> String {
     let corner = |ahead: f64, aside: f64| {
         format!("{},{}", x + (ahead * dx - aside * dy) / 32.0, y + (ahead * dy + aside * dx) / 32.0)
     };
-    let (tip, left, right) = (corner(5.0, 0.0), corner(-2.0, -3.0), corner(-2.0, 3.0));
+    let (tip, left, right) = (corner(5.0, 0.0), corner(-3.0, -2.5), corner(-3.0, 2.5));
     format!("<polygon points='{tip} {left} {right}' fill='{color}'/>\n")
 }
 
