@@ -55,9 +55,13 @@ pub fn moves_of(kinds: [Kind]) -> List<Move> {
 
 // The size of the shortest list that gives all these moves when it's made over and over.
 pub fn repeat_size(moves: [Move]) -> Size {
-  for size in 1..moves.size {
-    if moves.size % size == 0 and moves[size..] == moves[..moves.size - size] { return size }
+  var shortest = moves.size, failed = List<Size>()
+  for size in reverse 1..moves.size {
+    // If a size won't do, nor will one that divides it. Without this, a long line that nearly
+    // repeats would be read once for each of hundreds of sizes.
+    if moves.size % size != 0 or failed.any(longer => longer % size == 0) { continue }
+    if moves[size..] == moves[..moves.size - size] { shortest = size } else { failed.push(size) }
   }
 
-  moves.size
+  shortest
 }

@@ -49,19 +49,21 @@ pub fn Start.stroke(self) -> Stroke {
 }
 
 // Teaches a loop from the beginning of the move that holds its first stroke.
-pub fn teach(traced: [Stroke]) -> LoopLesson {
+pub fn teach(take traced: Loop) -> LoopLesson {
   proved require traced.size > 0
 
-  first = first_move_begins(kinds_of(traced))
-  strokes = traced[first..] + traced[..first]
-  moves = moves_of(kinds_of(strokes))
-  size = repeat_size(moves)
-  LoopLesson {
-    start: Start.of(strokes[0]),
-    moves: copy moves[..size],
-    times: moves.size / size,
-    strokes,
+  var strokes = traced, kinds = kinds_of(strokes)
+  first = first_move_begins(kinds)
+  if first > 0 {
+    strokes = strokes[first..] + strokes[..first]
+    kinds = kinds[first..] + kinds[..first]
   }
+
+  var moves = moves_of(kinds)
+  size = repeat_size(moves)
+  times = moves.size / size
+  moves.truncate(size)
+  LoopLesson { start: Start.of(strokes[0]), moves, times, strokes }
 }
 
 // The line is closed, so the move that holds its first stroke may begin among its last ones.

@@ -17,3 +17,12 @@ cargo run --offline --quiet --release --manifest-path hosts/rust/Cargo.toml -- \
   "$work/sketch.txt" /dev/null > "$work/report.txt"
 test "$(grep -c '^Flip' "$work/report.txt")" = 999999
 test "$(tail -n 1 "$work/report.txt")" = "One line, of 4000000 strokes."
+
+# Its lesson. The moves that are printed, made that many times, come to every stroke.
+cargo run --offline --quiet --release --manifest-path hosts/rust/Cargo.toml -- \
+  "$work/sketch.txt" /dev/null --start 500,500,ne,anticlockwise --upto 1000000 > "$work/report.txt"
+strokes=$(awk '
+  /^[0-9]+\. / { sum += $(NF - 1) }
+  /^Do that/ { print sum * ($3 == "once." ? 1 : $3 == "twice," ? 2 : $3) }
+' "$work/report.txt")
+test "$strokes" = 4000000

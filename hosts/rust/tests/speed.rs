@@ -1,8 +1,8 @@
 //! The caller's work is timed against the library's, so that the machine's speed doesn't matter.
 
 use std::time::{Duration, Instant};
-use stet_kolam::{join, loops, Design, Gap};
-use threshold::{editor::Editor, sketch, svg};
+use stet_kolam::{join, lesson, loops, Design, Direction, Gap, Quadrant, Start};
+use threshold::{editor::Editor, practice, sketch, svg};
 
 /// A square of dots, with one mark in each gap of a row, and another in each gap of a column.
 fn square(side: usize, in_rows: &str, in_columns: &str) -> String {
@@ -44,11 +44,15 @@ fn every_step_keeps_pace_with_the_library_on_every_kind_of_design() {
     for (name, text) in &sketches {
         let design = sketch::parse(text).unwrap();
         let (gap, traced) = (Gap::EastOf(design.dots[0]), loops(&design).unwrap());
-        let steps: [(&str, &dyn Fn()); 4] = [
+        let lessons = lesson(&design, None).unwrap();
+        let steps: [(&str, &dyn Fn()); 7] = [
             ("read", &|| drop(sketch::parse(text))),
             ("join", &|| drop(Editor::new(design.clone()).join())),
             ("edit", &|| Editor::new(design.clone()).set_pin(&gap, true)),
             ("draw", &|| drop(svg::render(&design, &traced))),
+            ("teach", &|| drop(lesson(&design, None))),
+            ("print the lesson", &|| drop(practice::print(&lessons, vec![]))),
+            ("draw the lesson", &|| drop(svg::render_lesson(&design, &lessons, Some(9_999)))),
         ];
         for (step, work) in steps {
             if !is_in_proportion(&design, work) {
@@ -57,4 +61,29 @@ fn every_step_keeps_pace_with_the_library_on_every_kind_of_design() {
         }
     }
     assert_eq!(slow, []);
+}
+
+#[test]
+#[ignore = "needs a release build and a quiet minute, so slow/lesson.sh runs it"]
+fn a_lesson_for_a_million_dots_takes_no_longer_than_joining_them() {
+    let sketches = [
+        ("bare", square(1_000, " ", " ")),
+        ("walls", square(1_000, "|", "-")),
+        ("pinned walls", square(1_000, "!", "=")),
+        ("lone dots", vec!["o"; 1_000_000].join("   ")),
+        // Its 3,603,600 moves can be divided evenly in 360 ways, and half of those nearly repeat.
+        ("one row", vec!["o"; 900_901].join("-")),
+    ];
+
+    let mut slow = vec![];
+    for (name, text) in &sketches {
+        let design = sketch::parse(text).unwrap();
+        let (corner, direction) = (Quadrant::NorthEast, Direction::Clockwise);
+        let start = Start { dot: design.dots[1], corner, direction };
+        let teach = || lesson(&design, Some(&start)).unwrap();
+        if !(0..3).any(|_| time(teach) <= time(|| join(&design).unwrap())) {
+            slow.push(*name);
+        }
+    }
+    assert!(slow.is_empty(), "{slow:?}");
 }
