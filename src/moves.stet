@@ -1,6 +1,10 @@
 // Reads a line as the moves that a hand makes.
 
+import ./board { Board }
 import ./grid { Stroke }
+import ./tracing { is_loop }
+
+part proofs/moves
 
 must only panic explicitly
 
@@ -18,6 +22,56 @@ pub type Kind =
 
 // A whole unbroken run of `count` strokes of one kind.
 pub data Move { kind: Kind, count: Size }
+
+// What the words mean, in plain coordinates and without the design: if `stroke` is of this kind,
+// she draws `next` after it.
+pub spec fn leads_to(stroke: Stroke, kind: Kind, next: Stroke) -> Bool {
+  (x, y) = stroke.heading()
+  heading = match kind {
+    :straight => (x, y)
+    :round(:right) | :swerve(:right) => (-y, x)
+    :round(:left) | :swerve(:left) => (y, -x)
+  }
+
+  next.dot.middle_of(next.from) == stroke.dot.middle_of(stroke.to)
+    and next.heading() == heading
+    and (next.dot == stroke.dot) == (kind is :round(_))
+}
+
+// The words leave her no choice.
+pub proof fn kind_leads_one_way(stroke: Stroke, kind: Kind, a: Stroke, b: Stroke) {
+  claim if leads_to(stroke, kind, a) and leads_to(stroke, kind, b) { a == b }
+}
+
+// There's a kind for each stroke, which leads to the next. The last leads back to the first.
+pub spec fn lead_around(kinds: [Kind], strokes: [Stroke]) -> Bool {
+  kinds.size == strokes.size and every at in 0..strokes.size {
+    leads_to(strokes[at], kinds[at], strokes[if at + 1 == strokes.size { 0 } else { at + 1 }])
+  }
+}
+
+// The kind of each stroke that these moves make.
+pub spec fn spelled_out(moves: [Move]) -> [Kind] {
+  last = moves.last() else return []
+  spelled_out(moves[..moves.size - 1]) + repeated([last.kind], last.count)
+}
+
+pub spec fn repeated<T: Exact>(items: [T], times: Int) -> [T] {
+  if times <= 0 { [] } else { repeated(items, times - 1) + items }
+}
+
+// No move is empty, or of the same kind as the one before it.
+pub spec fn are_runs(moves: [Move]) -> Bool {
+  (every move in moves { move.count > 0 })
+    and every at in 1..moves.size { moves[at].kind != moves[at - 1].kind }
+}
+
+// No list that's shorter than `size` gives these moves, however many times it's made.
+pub spec fn has_no_repeat_under(moves: [Move], size: Int) -> Bool {
+  every other: List<Move> {
+    every times: Int { other.size >= size or repeated(other, times) != moves }
+  }
+}
 
 // The kind of a stroke, given the one that's drawn after it.
 fn kind_of(stroke: Stroke, next: Stroke) -> Kind {
@@ -41,8 +95,13 @@ pub fn kinds_of(strokes: [Stroke]) -> List<Kind> {
 
 // Gathers each run of one kind into a move.
 pub fn moves_of(kinds: [Kind]) -> List<Move> {
+  claim spelled_out(result) == kinds and are_runs(result)
+
   var moves = List<Move>()
-  for kind in kinds {
+  for at, kind in kinds {
+    invariant spelled_out(moves) == kinds[..at] and are_runs(moves)
+    invariant every move in moves { move.count <= at }
+
     if moves.last()?.kind == kind {
       moves[moves.size - 1].count += 1
     } else {
@@ -55,13 +114,29 @@ pub fn moves_of(kinds: [Kind]) -> List<Move> {
 
 // The size of the shortest list that gives all these moves when it's made over and over.
 pub fn repeat_size(moves: [Move]) -> Size {
+  proved require moves.size > 0
+  claim 0 < result <= moves.size
+  claim repeated(moves[..result], moves.size / result) == moves
+  claim has_no_repeat_under(moves, result)
+
   var shortest = moves.size, failed = List<Size>()
   for size in reverse 1..moves.size {
+    invariant 0 < shortest <= moves.size and moves.size % shortest == 0
+    invariant has_period(moves, shortest)
+    invariant every longer in failed { 0 < longer < moves.size and not has_period(moves, longer) }
+    invariant every other in max(size, 1)..shortest {
+      moves.size % other != 0 or not has_period(moves, other)
+    }
+
+    proof multiples_are_periods(moves, size)
+
     // If a size won't do, nor will one that divides it. Without this, a long line that nearly
     // repeats would be read once for each of hundreds of sizes.
     if moves.size % size != 0 or failed.any(longer => longer % size == 0) { continue }
     if moves[size..] == moves[..moves.size - size] { shortest = size } else { failed.push(size) }
   }
 
+  proof period_is_a_repeat(moves, shortest, moves.size / shortest)
+  proof shortest_period_is_shortest_repeat(moves, shortest)
   shortest
 }
