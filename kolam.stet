@@ -5,12 +5,13 @@ import ./src/blocking {
 }
 import ./src/board { Board, Design, Problem }
 import ./src/enclosing { drawing_goes_around_its_dots, goes_around }
-import ./src/grid { Corner, Dot, Gap }
+import ./src/grid { Corner, Dot, Gap, Stroke }
 import ./src/joining {
   Flip, after, cannot_be_joined, each_joins_two_loops, is_allowed, join_loops, needs_standing_up,
   remaining_loops_cannot_be_joined,
 }
-import ./src/teaching { LoopLesson, Start, teach }
+import ./src/moves { has_no_repeat_under, kinds_lead_around_a_loop, kinds_of, lead_around }
+import ./src/teaching { LoopLesson, Start, is_rotation, rotations_are_a_drawing, teach }
 import ./src/tracing { Loop, Tracing, is_drawing, too_many_loops }
 
 must only panic explicitly
@@ -151,7 +152,50 @@ export fn loops(design: Design) -> List<Loop> fails Problem {
 // Teaches each loop of a design as it stands, without flipping anything. If she chooses a stroke,
 // its loop comes first, in her direction, from the beginning of the move that holds it.
 export fn lesson(design: Design, chosen: Start?) -> List<LoopLesson> fails Problem {
+  claim terminates
+  claim never panics except [too_many_loops]
+  claim succeeds
+    == (design.is_valid() and if chosen is some(start) { design.dots.has(start.dot) } else { true })
+
+  // A fault of the design comes before a fault of the start.
+  claim if fails Problem(problem) {
+    if design.is_valid() {
+      problem is :no_dot_at_start(dot) and chosen?.dot == dot
+    } else {
+      design.has_first(problem)
+    }
+  }
+
+  // If she follows only the starts, moves and times, she draws exactly her design's loops, each
+  // stroke once, and each loop ends where it began.
+  claim if succeeds {
+    every taught in result { taught.draws_its_strokes() }
+  }
+
+  claim if succeeds {
+    is_drawing(Board.of(design), result.map(taught => taught.strokes))
+  }
+
+  // No move is split, and no shorter list would do as the repeat.
+  claim if succeeds {
+    every taught in result {
+      taught.has_whole_moves() and has_no_repeat_under(taught.all_moves(), taught.moves.size)
+    }
+  }
+
+  // The stroke that she chose is in the very first move, and is drawn her way.
+  claim if succeeds and chosen is some(start) {
+    result.size > 0 and any stroke: Stroke { start.names(stroke) and result[0].opens_with(stroke) }
+  }
+
   board = Board.of(design)
   if chosen is some(start) and not board.dots.has(start.dot) { fail :no_dot_at_start(start.dot) }
-  Tracing.of(board, chosen?.stroke()).loops.map(strokes => teach(strokes))
+  traced = Tracing.of(board, chosen?.stroke()).loops
+  prove every strokes in traced { lead_around(kinds_of(strokes), strokes) } by {
+    kinds_lead_around_a_loop(board, strokes)
+  }
+
+  lessons = traced.map(strokes => teach(strokes))
+  proof rotations_are_a_drawing(board, lessons.map(taught => taught.strokes), traced)
+  lessons
 }

@@ -61,6 +61,10 @@ pub spec fn Tracing.labels(self, board: Board) -> Bool {
     }
 }
 
+pub spec fn begins_with(loops: [Loop], stroke: Stroke) -> Bool {
+  loops.size > 0 and loops[0].size > 0 and loops[0][0] == stroke
+}
+
 // The first loop begins with `first`, if that's given. Each of the others sets off clockwise, from
 // the first corner that's left in reading order.
 pub fn Tracing.of(board: Board, first: Stroke? = none) -> Tracing {
@@ -68,11 +72,13 @@ pub fn Tracing.of(board: Board, first: Stroke? = none) -> Tracing {
   claim is_drawing(board, result.loops)
   claim result.labels(board)
   claim is_index(result.loop_at, result.loops)
+  claim if first is some(stroke) { begins_with(result.loops, stroke) }
 
   var loops = List<Loop>(), loop_at = Map<Corner, LoopIndex>()
   if first is some(stroke) { add_loop(board, stroke, edit loops, edit loop_at) }
   for dot in board.dots {
     invariant is_traced_so_far(board, loops, loop_at)
+    invariant if first is some(stroke) { begins_with(loops, stroke) }
     invariant every corner: Corner {
       if board.dots.has(corner.dot) and not _rest.has(corner.dot) { loop_at.has(corner) }
     }
@@ -96,6 +102,11 @@ fn add_loop(
   claim is_traced_so_far(board, loops, loop_at)
   claim loop_at.has(start.corner())
   claim every corner, _ in old loop_at { loop_at.has(corner) }
+  claim if (old loops).is_empty() {
+    begins_with(loops, start)
+  } else {
+    loops.size > 0 and loops[0] == (old loops)[0]
+  }
 
   if loop_at.has(start.corner()) { return }
   index = LoopIndex.of(loops.size) else too_many_loops()
