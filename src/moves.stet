@@ -121,9 +121,9 @@ pub fn repeat_size(moves: [Move]) -> Size {
 
   var shortest = moves.size, failed = List<Size>()
   for size in reverse 1..moves.size {
-    invariant 0 < shortest <= moves.size and moves.size % shortest == 0
-    invariant has_period(moves, shortest)
     invariant every longer in failed { 0 < longer < moves.size and not has_period(moves, longer) }
+
+    // Of the sizes that have been tried or skipped, none that's shorter would do.
     invariant every other in max(size, 1)..shortest {
       moves.size % other != 0 or not has_period(moves, other)
     }

@@ -115,10 +115,9 @@ pub fn teach(traced: [Stroke]) -> LoopLesson {
   first = first_move_begins(kinds)
   strokes = traced[first..] + traced[..first]
   if first > 0 { kinds = kinds[first..] + kinds[..first] }
-  proof rotated_kinds_lead_around(traced_kinds, traced, first)
+
   var moves = moves_of(kinds)
   proof rotated_moves_are_whole(traced_kinds, first, moves)
-  prove strokes[if first == 0 { 0 } else { traced.size - first }] == traced[0]
   size = repeat_size(moves)
   times = moves.size / size
   moves.truncate(size)

@@ -78,7 +78,6 @@ pub fn Tracing.of(board: Board, first: Stroke? = none) -> Tracing {
   if first is some(stroke) { add_loop(board, stroke, edit loops, edit loop_at) }
   for dot in board.dots {
     invariant is_traced_so_far(board, loops, loop_at)
-    invariant if first is some(stroke) { begins_with(loops, stroke) }
     invariant every corner: Corner {
       if board.dots.has(corner.dot) and not _rest.has(corner.dot) { loop_at.has(corner) }
     }

@@ -2,18 +2,12 @@
 
 part of moves
 
-proof fn kind_of_leads_on(board: Board, stroke: Stroke) {
-  claim leads_to(stroke, kind_of(stroke, board.next(stroke)), board.next(stroke))
-}
-
 pub proof fn kinds_lead_around_a_loop(board: Board, strokes: List<Stroke>) {
   require is_loop(board, strokes)
   claim lead_around(kinds_of(strokes), strokes)
 
   prove every stroke in strokes {
     leads_to(stroke, kind_of(stroke, board.next(stroke)), board.next(stroke))
-  } by {
-    kind_of_leads_on(board, stroke)
   }
 }
 
@@ -45,24 +39,11 @@ spec fn has_period(moves: [Move], size: Int) -> Bool {
   0 <= size <= moves.size and moves[size..] == moves[..moves.size - size]
 }
 
-proof fn periods_add_up(moves: [Move], a: Int, b: Int) {
-  require has_period(moves, a), has_period(moves, b), a + b <= moves.size
-  claim has_period(moves, a + b)
-
-  prove every at in 0..moves.size - a - b { moves[at + a + b] == moves[at] } by {
-    prove moves[a..][at] == moves[at]
-    prove moves[b..][at + a] == moves[at + a]
-  }
-}
-
 proof fn multiple_is_a_period(moves: [Move], size: Int, times: Int) {
   require has_period(moves, size), times > 0, size * times <= moves.size
   claim has_period(moves, size * times)
 
-  if times > 1 {
-    multiple_is_a_period(moves, size, times - 1)
-    periods_add_up(moves, size * (times - 1), size)
-  }
+  if times > 1 { multiple_is_a_period(moves, size, times - 1) }
 }
 
 proof fn multiples_are_periods(moves: [Move], size: Int) {
@@ -83,11 +64,7 @@ proof fn period_is_a_repeat(moves: [Move], size: Int, times: Int) {
 
   if times > 1 {
     earlier = moves[..moves.size - size]
-    multiple_is_a_period(moves, size, times - 1)
-    prove moves[moves.size - size..] == moves[..size]
-    prove has_period(earlier, size)
     period_is_a_repeat(earlier, size, times - 1)
-    prove earlier[..size] == moves[..size]
   }
 }
 

@@ -12,11 +12,6 @@ spec fn begins_first_move(kinds: [Kind], first: Int) -> Bool {
     }
 }
 
-proof fn rotated_kinds_lead_around(kinds: [Kind], strokes: [Stroke], first: Int) {
-  require 0 <= first < strokes.size, lead_around(kinds, strokes)
-  claim lead_around(kinds[first..] + kinds[..first], strokes[first..] + strokes[..first])
-}
-
 proof fn rotated_moves_are_whole(kinds: [Kind], first: Int, moves: [Move]) {
   require begins_first_move(kinds, first), are_runs(moves)
   require spelled_out(moves) == kinds[first..] + kinds[..first]
@@ -25,14 +20,6 @@ proof fn rotated_moves_are_whole(kinds: [Kind], first: Int, moves: [Move]) {
   claim first == 0 or (moves.size > 1 and kinds.size - first < moves[0].count)
 
   ends_of_spelling(moves)
-}
-
-proof fn rotation_is_the_same_loop(board: Board, strokes: [Stroke], traced: [Stroke]) {
-  require is_rotation(strokes, traced)
-  require is_loop(board, traced), traced.all_distinct(stroke => stroke.corner())
-  claim is_loop(board, strokes)
-  claim strokes.all_distinct(stroke => stroke.corner())
-  claim every corner: Corner { passes(strokes, corner) == passes(traced, corner) }
 }
 
 pub proof fn rotations_are_a_drawing(board: Board, loops: [Loop], traced: [Loop]) {
@@ -44,7 +31,5 @@ pub proof fn rotations_are_a_drawing(board: Board, loops: [Loop], traced: [Loop]
     is_loop(board, loops[at])
       and loops[at].all_distinct(stroke => stroke.corner())
       and every corner: Corner { passes(loops[at], corner) == passes(traced[at], corner) }
-  } by {
-    rotation_is_the_same_loop(board, loops[at], traced[at])
   }
 }
