@@ -41,16 +41,12 @@ None.
   the report's reader just stopped early. A save that fails may leave part of a picture.
 
 ## Rules of a lesson
-- A lesson is for the design as it stands, and flips nothing. The command joins the design first.
 - A stroke's kind is what the line does at its end, in the direction that it's taught. A move is a
   whole run of one kind, even across the place where the preview starts, and is never split.
 - Moves repeat only if their kinds, sides and counts all match.
 - The loop with her chosen stroke comes first, in her direction. The others keep the preview's order
   and direction. Each starts where the move that holds her stroke, or else its first stroke, begins.
   A loop that's a single move starts at that very stroke.
-- A faulty design is refused first, whatever the start. Then a start with no dot is refused.
-- Each of `--practice`, `--start` and `--upto` prints the lesson and draws the arrowheads. Moves are
-  numbered from 1, through every repeat and on into the next loop.
 - An unknown, malformed or repeated option exits with 2, and a refused start with 1. Neither touches
   the picture. An option's name in the place of a file is malformed, and so is a column or a row
   that doesn't fit in 32 bits. `--upto` takes any number of digits.
@@ -58,4 +54,3 @@ None.
   halfway through a bend. An arrowhead is on the middle of its loop's first stroke, at the corner
   that the start names. Dots, mirrors and arrowheads are never faint.
 - In a lesson's picture, the loops take their colors in the order taught.
-- A lesson for a million dots takes no longer than joining them.

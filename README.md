@@ -1,7 +1,7 @@
 # One Line Kolam
 
 A library for a Rust drawing application. It turns a grid of dots and mirrors into one unbroken
-kolam loop, and keeps the parts that the artist pinned.
+kolam loop, keeps the parts that the artist pinned, and teaches her the line move by move.
 
 ## Use it
 Build the crate, and add `stet_kolam = { path = "dist/rust" }` to your dependencies.
@@ -51,6 +51,45 @@ To keep a crossing, list it as `Flat` and pin it. [NOTES.md](NOTES.md) has the s
 Size is limited by memory. On the machine that it was written on, joining took about 1 ms for 15 by
 15 dots, 45 ms for 100 by 100, and 6 s and 1 GB for a million.
 
+## Learn the line
+`lesson` teaches a design as it stands, and flips nothing. For each loop it gives the start, the
+shortest list of moves that repeats, how many times to make them, and all the strokes in that order.
+
+```rust
+use stet_kolam::{lesson, Design, Direction, Dot, Hand, Kind, Move, Quadrant, Start};
+
+fn main() -> Result<(), Box<dyn std::error::Error>> {
+    let dots = [(1, 0), (0, 1), (1, 1), (2, 1), (1, 2)].map(|(column, row)| Dot { column, row });
+    let plus = Design { dots: dots.to_vec(), mirrors: vec![] };
+
+    // Pass `None` to keep the order and direction that `loops` gives.
+    let (corner, direction) = (Quadrant::NorthEast, Direction::Clockwise);
+    let taught = &lesson(&plus, Some(&Start { dot: dots[2], corner, direction }))?[0];
+
+    // Her stroke is the second of its move, so the lesson starts one stroke earlier.
+    let (corner, direction) = (Quadrant::SouthWest, Direction::Anticlockwise);
+    assert_eq!(taught.start, Start { dot: dots[0], corner, direction });
+    let straight = Move { kind: Kind::Straight, count: 2 };
+    let round = Move { kind: Kind::Round(Hand::Left), count: 3 };
+    assert_eq!(taught.moves, [straight, round]);
+    assert_eq!((taught.times, taught.strokes.len()), (4, 20));
+    Ok(())
+}
+```
+
+A `Start` names the stroke that passes one corner of a dot, clockwise or anticlockwise around it. If
+there's no dot there, it's refused with `Problem::NoDotAtStart`. A `Move` is a whole unbroken run of
+strokes of one kind:
+
+| Kind | At the end of the stroke, the line |
+|-|-|
+| `Straight` | crosses, and goes straight on |
+| `Round` | bends, and stays with the same dot |
+| `Swerve` | bends, and passes to the next dot |
+
+A bend is left or right for someone walking along the line, so rounding a dot clockwise is right. A
+lesson for a million dots took 1 to 2 s, and joining them 2 to 7 s.
+
 ## Try it
 hosts/rust is a small caller, with editing, undo and SVG output. Once the crate is built:
 
@@ -62,8 +101,37 @@ It lists four flips, and draws one line of 100 strokes. In a sketch, `o` is a do
 mirrors, `!` and `=` are pinned ones, and `x` is a pinned crossing. The picture replaces a file
 only if that's empty or another SVG picture. test/hosts.sh runs its tests.
 
+Any of these options, after the two files, asks for a lesson on the joined design. It's printed
+after the report, and the picture marks each start with an arrowhead.
+
+| Option | What else it does |
+|-|-|
+| `--practice` | Nothing |
+| `--start 2,1,ne,clockwise` | Chooses the start: a column, a row, `ne`, `se`, `sw` or `nw`, and `clockwise` or `anticlockwise` |
+| `--upto N` | Draws the first N moves bright, and the rest faint |
+
+Moves are numbered through every repeat, and on into the next loop. This is the lesson for a 2 by 2
+with a pinned mirror along each pair. With `--upto 8`, its outer loop is bright and the inner faint.
+
+```text
+o=o
+! !
+o=o
+```
+
+```text
+Loop 1: start south-west of column 0, row 0, going clockwise.
+1. Round right, 2 strokes.
+2. Swerve left, 1 stroke.
+Do that 4 times, for moves 1 to 8.
+
+Loop 2: start south-east of column 0, row 0, going clockwise.
+9. Swerve left, 4 strokes.
+Do that once.
+```
+
 ## What's proved
-The claims are on `join` and `loops`, in kolam.stet. For every design:
+The claims are on `join`, `loops` and `lesson`, in kolam.stet. For every design:
 - A pinned mirror is never flipped. A flip gives a standing mirror a quarter turn, or stands a flat
   one up like a wall.
 - Each flip, made in order, joins two different loops, and joins or splits no others.
@@ -80,6 +148,14 @@ The claims are on `join` and `loops`, in kolam.stet. For every design:
   any.
 - A design is refused just when it has no dots, a mirror that isn't between two dots, or two
   different mirrors in one gap. The reason that's given is true, and names the first faulty gap.
+- Following only a lesson's starts, moves and times draws exactly the design's loops, each stroke
+  once, and each loop ends where it began. That gives the lesson's own strokes, in their order.
+- No move is empty or split, even where the moves repeat or the loop closes. No shorter list, made
+  any number of times, gives the same moves.
+- The stroke that she chose is in the first move of the first loop, in her direction. If that's the
+  loop's only move, it starts at that stroke.
+- A lesson is refused just when the design is faulty, with that reason, or else when her start has
+  no dot, naming that place.
 - Every call ends, and no index or sum can go out of range.
 
 Where the proofs stop:
@@ -96,9 +172,14 @@ Where the proofs stop:
   symmetry. On small random designs, the symmetries that are found are compared with the model's,
   and where there are none, no flip could be swapped for one nearer the middle.
 - Where the first loop starts, and which way it sets off, and that "first" means in reading order.
+- That the loops she didn't choose are taught in the preview's order and direction, each from the
+  move that holds its first stroke.
+- That a lesson takes no longer than joining. slow/lesson.sh times five designs of about a million
+  dots, and isn't part of `stet test`.
 - That the order of the input, and listing a dot or a mirror twice, make no difference to the
   answer.
 - That with no blocking pins, there's one loop for each island of dots.
 - The wording of a refusal.
-- All of the Rust caller: its edits and undo, its picture, which files it may replace, a full disk
-  and a closed pipe. Its speed is compared with the library's, and it's run on a million dots.
+- All of the Rust caller: its edits and undo, its options, the printed lesson, its picture, which
+  files it may replace, a full disk and a closed pipe. Its speed is compared with the library's, and
+  it's run on a million dots.

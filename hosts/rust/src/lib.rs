@@ -6,7 +6,7 @@ pub mod practice;
 pub mod sketch;
 pub mod svg;
 
-/// Runs the example in the library's README as a test.
+/// Runs the examples in the library's README as tests.
 #[cfg(doctest)]
 #[doc = include_str!("../../../README.md")]
 struct Readme;

@@ -1,5 +1,5 @@
-//! Numbers a lesson's moves, and puts it into words. The numbers go from 1, through every repeat and
-//! on into the next loop.
+//! Numbers a lesson's moves, and puts it into words. The numbers go from 1, through every repeat
+//! and on into the next loop.
 
 use std::io::{self, Write};
 use stet_kolam::{Direction, Hand, Kind, LoopLesson, Move, Quadrant, Start};
