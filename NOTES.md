@@ -1,7 +1,11 @@
 # Notes
 
 ## Open questions
-None.
+- What should happen when she names a pinned mirror, or a gap whose flip wouldn't join two loops?
+  The ticket "Let her say where to flip" has every named mirror flipped, but rules 1 and 2 below
+  forbid those flips, and they win. For now her list is refused, naming the gap and the reason, so
+  that she never gets an answer without a flip that she asked for. Would you rather have such a gap
+  passed over, and the rest of her list made?
 
 ## What must always hold
 1. A mirror that I pinned never moves.
@@ -13,13 +17,15 @@ None.
 6. If I follow only a lesson's start, moves and times, I draw exactly my design's loops, each stroke
    once, and each loop ends where it began.
 7. No shorter list of whole moves would do as the repeat.
+8. If I name no gap, every answer is the one that I'd get without a list.
+9. The flips that I'm given, made in order on my design, give exactly the line that I'm shown.
 
 ## Other rules
 - Dots sit on a square grid. Two dots are neighbors only if they're side by side in a row or a
   column, so dots that touch at a corner can't share a line.
 - A flip gives a standing mirror a quarter turn, or stands a flat one up like a wall between its
-  dots. An empty gap counts as an unpinned flat mirror. No mirror is taken away, and as few as
-  possible are added.
+  dots. An empty gap counts as an unpinned flat mirror. No mirror is taken away, and beyond
+  those that she names, as few as possible are added.
 - If one line is impossible, the loops that can be joined still are.
 - A design with no dots, a mirror without a dot on each side, or two different mirrors in one gap is
   refused. Of several faulty gaps, the refusal names the one whose dot comes first in reading order,
@@ -40,6 +46,18 @@ None.
 - The command saves the picture before it prints its report. It exits with 1 if either fails, unless
   the report's reader just stopped early. A save that fails may leave part of a picture.
 
+## Rules of the gaps that she names
+- Their mirrors are flipped first, in her order, and a flat one is stood up even if turning another
+  would have done. A gap that's named twice counts once, at its first place.
+- The rest is joined as if she had handed in the design with those flips made, so it's that design's
+  symmetry that's favored.
+- A faulty design is refused first. Next comes the first gap in her list without a dot on each side,
+  wherever it is in the list. Then comes the first that's pinned, or whose flip wouldn't join two
+  loops once her earlier ones are made. If it's both, she's told that it's pinned.
+- `--flip` may be repeated, and doesn't ask for a lesson. Its side is `east` or `south`. A malformed
+  one exits with 2. A refused gap exits with 1, ahead of a refused start. Neither touches the
+  picture.
+
 ## Rules of a lesson
 - A stroke's kind is what the line does at its end, in the direction that it's taught. A move is a
   whole run of one kind, even across the place where the preview starts, and is never split.
@@ -47,9 +65,10 @@ None.
 - The loop with her chosen stroke comes first, in her direction. The others keep the preview's order
   and direction. Each starts where the move that holds her stroke, or else its first stroke, begins.
   A loop that's a single move starts at that very stroke.
-- An unknown, malformed or repeated option exits with 2, and a refused start with 1. Neither touches
-  the picture. An option's name in the place of a file is malformed, and so is a column or a row
-  that doesn't fit in 32 bits. `--upto` takes any number of digits.
+- An unknown or malformed option exits with 2, as does a repeated one other than `--flip`, and a
+  refused start with 1. Neither touches the picture. An option's name in the place of a file is
+  malformed, and so is a column or a row that doesn't fit in 32 bits. `--upto` takes any number of
+  digits.
 - The bright line covers whole strokes, from one side of a cell to another, so it can begin or end
   halfway through a bend. An arrowhead is on the middle of its loop's first stroke, at the corner
   that the start names. Dots, mirrors and arrowheads are never faint.
