@@ -7,8 +7,8 @@ import ./src/board { Board, Design, Problem }
 import ./src/enclosing { drawing_goes_around_its_dots, goes_around }
 import ./src/grid { Corner, Dot, Gap, Stroke }
 import ./src/joining {
-  Flip, after, cannot_be_joined, each_joins_two_loops, is_allowed, join_loops, needs_standing_up,
-  remaining_loops_cannot_be_joined,
+  Flip, after, cannot_be_joined, each_joins_two_loops, flip_named, is_allowed, join_loops,
+  needs_standing_up, remaining_loops_cannot_be_joined,
 }
 import ./src/moves { has_no_repeat_under, kinds_lead_around_a_loop, kinds_of, lead_around }
 import ./src/teaching { LoopLesson, Start, is_rotation, rotations_are_a_drawing, teach }
@@ -108,9 +108,17 @@ export fn join(design: Design) -> Kolam fails Problem {
     }
   }
 
+  join_at(design, [])
+}
+
+// Flips the mirrors in the gaps that she names, in her order, and then joins the rest as `join`
+// would. A gap that's named twice counts once. Her list is refused if a gap isn't between two dots,
+// if its mirror is pinned, or if flipping it wouldn't join two loops.
+export fn join_at(design: Design, named: [Gap]) -> Kolam fails Problem {
   var board = Board.of(design)
   spec start = board
-  flips = join_loops(edit board)
+  hers = flip_named(edit board, named)
+  rest = join_loops(edit board)
   line = line_of(board)
   proof remaining_loops_cannot_be_joined(start, board, line.loops())
   proof drawing_goes_around_its_dots(board, line.loops())
@@ -118,7 +126,7 @@ export fn join(design: Design) -> Kolam fails Problem {
     loops_meet_only_at_blocking_pins(start, board, pins, left)
   }
 
-  Kolam { flips, line }
+  Kolam { flips: hers + rest, line }
 }
 
 fn line_of(board: Board) -> Line {

@@ -20,7 +20,7 @@ pub data Mirror { gap: Gap, setting: Setting, is_pinned: Bool }
 // isn't pinned.
 pub data Design { dots: List<Dot>, mirrors: List<Mirror> }
 
-// Why a design, or the start of a lesson, was refused.
+// Why a design, a gap that she named or the start of a lesson was refused.
 pub type Problem =
   | no_dots
   // This mirror doesn't have a dot on each side.
@@ -29,6 +29,12 @@ pub type Problem =
   | conflicting_mirrors(Gap)
   // She chose to start a lesson here, where the design has no dot.
   | no_dot_at_start(Dot)
+  // She asked for a flip in this gap, which doesn't have a dot on each side.
+  | stray_flip(Gap)
+  // She asked for a flip in this gap, whose mirror is pinned.
+  | pinned_flip(Gap)
+  // She asked for a flip in this gap, but once her earlier flips are made, only one loop passes it.
+  | flip_joins_nothing(Gap)
 
 pub Problem is Shown {
   fn text(self) -> Text {
@@ -37,6 +43,9 @@ pub Problem is Shown {
       :stray_mirror(gap) => "the mirror {describe(gap)} isn't between two dots"
       :conflicting_mirrors(gap) => "there are two different mirrors {describe(gap)}"
       :no_dot_at_start(dot) => "there's no dot to start from at column {dot.column}, row {dot.row}"
+      :stray_flip(gap) => "the gap {describe(gap)} isn't between two dots"
+      :pinned_flip(gap) => "the mirror {describe(gap)} is pinned, so it can't be flipped"
+      :flip_joins_nothing(gap) => "flipping the mirror {describe(gap)} wouldn't join two loops"
     }
   }
 }
@@ -66,7 +75,7 @@ pub spec fn Design.has_first(self, problem: Problem) -> Bool {
     :stray_mirror(gap) => @has_stray_at(gap) and @is_sound_before(gap)
     :conflicting_mirrors(gap) =>
       @has_conflict_at(gap) and not @has_stray_at(gap) and @is_sound_before(gap)
-    :no_dot_at_start(_) => false
+    :no_dot_at_start(_) | :stray_flip(_) | :pinned_flip(_) | :flip_joins_nothing(_) => false
   }
 }
 

@@ -5,7 +5,7 @@
 // are its edges, and the mirrors to flip are a spanning forest, which Kruskal's algorithm finds.
 
 import graph { UnionFind }
-import ./board { Board, Setting, partners_pair_up }
+import ./board { Board, Problem, Setting, partners_pair_up }
 import ./connection { corners_of, is_an_equivalence, is_closed, on_one_loop, partners_share_a_loop }
 import ./forest {
   connecting_as_much_takes_as_many_joins, connects, each_meeting_is_connected,
@@ -88,6 +88,30 @@ pub spec fn needs_standing_up(start: Board, count: Int) -> Bool {
       count <= stood_up(start, other).size
     }
   }
+}
+
+// Flips the mirrors in the gaps that she named, in her order, and returns the flips. She's held to
+// the same rules as `join_loops`: a pinned mirror stays, and each flip has to join two loops.
+pub fn flip_named(edit board: Board, named: [Gap]) -> List<Flip> fails Problem {
+  if named.is_empty() { return [] }  // This saves a tracing.
+  if named.first_where(gap => not board.mirrors.has(gap)) is some(gap) { fail :stray_flip(gap) }
+
+  tracing = Tracing.of(board)
+  var flips = List<Flip>(), joined = UnionFind.new(), seen = Set<Gap>()
+  for gap in named {
+    if not seen.add(gap) { continue }
+    mirror = board.mirrors[gap]
+    if mirror.is_pinned { fail :pinned_flip(gap) }
+
+    (one, other) = mirror.strands()
+    (first, second) = (tracing.loop_of(one), tracing.loop_of(other))
+    if not joined.union(first, second) { fail :flip_joins_nothing(gap) }
+    flip = Flip { gap, from: mirror.setting, to: mirror.setting.flipped() }
+    board.set(gap, flip.to)
+    flips.push(flip)
+  }
+
+  flips
 }
 
 // Flips mirrors until no two loops meet at an unpinned one, and returns the flips in order.

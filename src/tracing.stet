@@ -195,7 +195,8 @@ pub fn Tracing.meetings(self, board: Board) -> List<Meeting> {
   meetings
 }
 
-fn Tracing.loop_of(self, stroke: Stroke) -> LoopIndex {
+// The index of the loop that makes this stroke, in either direction.
+pub fn Tracing.loop_of(self, stroke: Stroke) -> LoopIndex {
   proved require @loop_at.has(stroke.corner())
 
   @loop_at[stroke.corner()]
