@@ -32,7 +32,12 @@ impl Editor {
 
     /// Asks the library for one line, and makes all of its flips as a single edit.
     pub fn join(&mut self) -> Result<Kolam, stet::Error<Problem>> {
-        let kolam = stet_kolam::join(&self.design)?;
+        self.join_at(&[])
+    }
+
+    /// The same, but the mirrors in these gaps are flipped first.
+    pub fn join_at(&mut self, named: &[Gap]) -> Result<Kolam, stet::Error<Problem>> {
+        let kolam = stet_kolam::join_at(&self.design, named)?;
         if !kolam.flips.is_empty() {
             self.set_mirrors(kolam.flips.iter().map(|flip| (&flip.gap, flip.to)).collect());
         }

@@ -1,5 +1,5 @@
-//! Joins the design in a sketch, draws the result, and says what was flipped. With any option, it
-//! also teaches her the line.
+//! Joins the design in a sketch, draws the result, and says what was flipped. With any option but
+//! `--flip`, it also teaches her the line.
 
 use std::{
     env,
@@ -13,23 +13,24 @@ use std::{
 use stet_kolam::{lesson, Flip, Gap, Kolam, Line, LoopLesson};
 use threshold::{
     editor::Editor,
-    options::{self, Practice},
+    options::{self, Options, Practice},
     practice, sketch, svg,
 };
 
 const USAGE: &str = "usage: threshold SKETCH.txt PICTURE.svg [--practice] [--upto N] \
-                     [--start COLUMN,ROW,ne|se|sw|nw,clockwise|anticlockwise]";
+                     [--start COLUMN,ROW,ne|se|sw|nw,clockwise|anticlockwise] \
+                     [--flip COLUMN,ROW,east|south]...";
 
 fn main() -> ExitCode {
     let args: Vec<_> = env::args_os().skip(1).collect();
-    let (sketch_file, picture_file, practice) = match read_args(&args) {
+    let (sketch_file, picture_file, options) = match read_args(&args) {
         Ok(request) => request,
         Err(mistake) => {
             eprintln!("threshold: {mistake}\n{USAGE}");
             return ExitCode::from(2);
         }
     };
-    match draw(sketch_file, picture_file, practice) {
+    match draw(sketch_file, picture_file, options) {
         Ok(()) => ExitCode::SUCCESS,
         Err(error) => {
             eprintln!("threshold: {error}");
@@ -38,7 +39,7 @@ fn main() -> ExitCode {
     }
 }
 
-fn read_args(args: &[OsString]) -> Result<(&Path, &Path, Option<Practice>), String> {
+fn read_args(args: &[OsString]) -> Result<(&Path, &Path, Options), String> {
     // If she forgets the picture's name, it mustn't be saved as "--practice".
     let is_file = |arg: &OsString| options::NAMES.iter().all(|name| arg != name);
     match args {
@@ -49,17 +50,13 @@ fn read_args(args: &[OsString]) -> Result<(&Path, &Path, Option<Practice>), Stri
     }
 }
 
-fn draw(
-    sketch_file: &Path,
-    picture_file: &Path,
-    practice: Option<Practice>,
-) -> Result<(), Box<dyn Error>> {
+fn draw(sketch_file: &Path, picture_file: &Path, options: Options) -> Result<(), Box<dyn Error>> {
     let text = fs::read_to_string(sketch_file)
         .map_err(|error| format!("can't read {}: {error}", sketch_file.display()))?;
     let mut editor = Editor::new(sketch::parse(&text)?);
-    let kolam = editor.join()?;
+    let kolam = editor.join_at(&options.named)?;
     let design = editor.design();
-    let (picture, lessons) = match (practice, &kolam.line) {
+    let (picture, lessons) = match (options.practice, &kolam.line) {
         (Some(Practice { start, upto }), _) => {
             let lessons = lesson(design, start.as_ref())?;
             (svg::render_lesson(design, &lessons, upto), lessons)

@@ -1,9 +1,17 @@
 //! Reads the options that follow the command's two files.
 
 use std::ffi::OsString;
-use stet_kolam::{Direction, Dot, Quadrant, Start};
+use stet_kolam::{Direction, Dot, Gap, Quadrant, Start};
 
-pub const NAMES: [&str; 3] = ["--practice", "--start", "--upto"];
+pub const NAMES: [&str; 4] = ["--flip", "--practice", "--start", "--upto"];
+
+/// What she asked for.
+pub struct Options {
+    /// The gaps to flip first, in her order.
+    pub named: Vec<Gap>,
+    /// Any option but `--flip` asks for a lesson.
+    pub practice: Option<Practice>,
+}
 
 /// What she asked of her lesson.
 #[derive(Default)]
@@ -13,11 +21,15 @@ pub struct Practice {
     pub upto: Option<usize>,
 }
 
-/// Any option asks for a lesson, so this returns `None` only if there are no options.
-pub fn parse(args: &[OsString]) -> Result<Option<Practice>, String> {
-    let (mut practice, mut seen) = (Practice::default(), vec![]);
+pub fn parse(args: &[OsString]) -> Result<Options, String> {
+    let (mut named, mut practice, mut seen) = (vec![], Practice::default(), vec![]);
     let mut words = args.iter().map(|arg| arg.to_string_lossy());
     while let Some(name) = words.next() {
+        if name == "--flip" {
+            let gap = words.next().and_then(|value| parse_gap(&value));
+            named.push(gap.ok_or("--flip needs a gap such as 2,1,east or 2,1,south")?);
+            continue;
+        }
         if seen.contains(&name) {
             return Err(format!("{name} is given twice"));
         }
@@ -36,7 +48,19 @@ pub fn parse(args: &[OsString]) -> Result<Option<Practice>, String> {
         }
         seen.push(name);
     }
-    Ok((!args.is_empty()).then_some(practice))
+    Ok(Options { named, practice: (!seen.is_empty()).then_some(practice) })
+}
+
+fn parse_gap(text: &str) -> Option<Gap> {
+    match text.split(',').collect::<Vec<_>>()[..] {
+        [column, row, "east"] => parse_dot(column, row).map(Gap::EastOf),
+        [column, row, "south"] => parse_dot(column, row).map(Gap::SouthOf),
+        _ => None,
+    }
+}
+
+fn parse_dot(column: &str, row: &str) -> Option<Dot> {
+    Some(Dot { column: column.parse().ok()?, row: row.parse().ok()? })
 }
 
 fn parse_count(text: &str) -> Option<usize> {
@@ -62,6 +86,5 @@ fn parse_start(text: &str) -> Option<Start> {
         "anticlockwise" => Direction::Anticlockwise,
         _ => return None,
     };
-    let dot = Dot { column: column.parse().ok()?, row: row.parse().ok()? };
-    Some(Start { dot, corner, direction })
+    Some(Start { dot: parse_dot(column, row)?, corner, direction })
 }

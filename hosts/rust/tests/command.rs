@@ -280,10 +280,12 @@ fn an_unknown_malformed_or_repeated_option_exits_with_2() {
 fn an_option_is_not_taken_for_the_name_of_the_picture() {
     let expected = (2, "threshold: name the sketch and the picture first".into());
     assert_eq!(refusal("forgotten", RING, "--practice", &[]), expected);
+    assert_eq!(refusal("forgotten", RING, "--flip", &[]), expected);
+    assert_eq!(refusal("forgotten", RING, "--flip", &["0,0,east"]), expected);
 }
 
 #[test]
-fn any_option_marks_each_start_with_an_arrowhead() {
+fn any_lesson_option_marks_each_start_with_an_arrowhead() {
     let arrowheads = |options| draw_with("marked", RING, options).1.matches("<polygon").count();
     assert_eq!(arrowheads(&[]), 0);
     assert_eq!(arrowheads(&["--practice"]), 2);
@@ -339,5 +341,96 @@ fn the_pinwheel_is_seventeen_moves_made_four_times() {
     for upto in ["68", "500", "99999999999999999999999"] {
         let (_, picture) = draw_with("pinwheel", pinwheel, &["--upto", upto]);
         assert_eq!(bright_and_faint(&picture), (vec![100], vec![]));
+    }
+}
+
+const PINWHEEL: &str = include_str!("../sketches/pinwheel.txt");
+
+/// The flips that make the pinwheel spin the other way.
+const OTHER_WAY: &str = "--flip 2,2,east --flip 4,2,south --flip 3,4,east --flip 2,3,south";
+
+fn words(options: &str) -> Vec<&str> {
+    options.split(' ').collect()
+}
+
+#[test]
+fn her_flips_spin_the_pinwheel_the_other_way_and_ask_for_no_lesson() {
+    let (report, picture) = draw_with("spun", PINWHEEL, &words(OTHER_WAY));
+    assert_eq!(
+        report,
+        "Flip the mirror east of column 2, row 2: Across to Along.\n\
+         Flip the mirror south of column 4, row 2: Across to Along.\n\
+         Flip the mirror east of column 3, row 4: Across to Along.\n\
+         Flip the mirror south of column 2, row 3: Across to Along.\n\
+         One line, of 100 strokes.\n"
+    );
+    assert!(!picture.contains("<polygon"));
+    assert!(picture != draw("spun", PINWHEEL).1);
+
+    let options = format!("{OTHER_WAY} --practice");
+    let (taught, _) = draw_with("spun", PINWHEEL, &words(&options));
+    let lesson = taught.strip_prefix(&report).unwrap();
+    assert!(lesson.starts_with("\nLoop 1: "));
+    assert!(lesson.ends_with("Do that 4 times, for moves 1 to 68.\n"));
+}
+
+#[test]
+fn flips_mix_with_the_other_options_and_the_lesson_is_on_the_joined_design() {
+    let others = ["--practice", "--start 1,1,nw,anticlockwise", "--upto 2"];
+    let (joined, picture) = draw_with("mixed", "o-o\n- |\no-o", &words(&others.join(" ")));
+    let report = "Flip the mirror east of column 0, row 1: Across to Along.\n\
+                  Flip the mirror south of column 1, row 0: Across to Along.\n\
+                  Flip the mirror east of column 0, row 0: Across to Along.\n"
+        .to_string()
+        + &joined;
+
+    for at in 0..=others.len() {
+        let mut options = others.to_vec();
+        options.insert(at, "--flip 1,0,south --flip 0,1,east");
+        options.insert(0, "--flip 0,1,east");
+        let answer = draw_with("mixed", "o|o\n- -\no|o", &words(&options.join(" ")));
+        assert_eq!(answer, (report.clone(), picture.clone()), "{options:?}");
+    }
+}
+
+#[test]
+fn a_malformed_flip_exits_with_2() {
+    let expected = (2, "threshold: --flip needs a gap such as 2,1,east or 2,1,south".into());
+    for options in [
+        "--flip",
+        "--flip ",
+        "--flip --practice",
+        "--flip 2,2,west",
+        "--flip 2,2,north",
+        "--flip 2,2",
+        "--flip 2,2,east,",
+        "--flip 2,,east",
+        "--flip 2.5,2,east",
+        "--flip 2,2147483648,south",
+        "--flip 6,3,east --flip 2,2,west",
+    ] {
+        assert_eq!(refusal("malformed", PINWHEEL, "picture.svg", &words(options)), expected);
+    }
+
+    // A flip between them doesn't hide that another option is repeated.
+    let options = words("--practice --flip 2,2,east --practice");
+    let expected = (2, "threshold: --practice is given twice".into());
+    assert_eq!(refusal("malformed", PINWHEEL, "picture.svg", &options), expected);
+}
+
+#[test]
+fn a_refused_gap_exits_with_1_after_a_fault_of_the_design_and_ahead_of_a_refused_start() {
+    for (sketch, gap, reason) in [
+        (PINWHEEL, "6,3,east", "the gap east of column 6, row 3 isn't between two dots"),
+        ("o|o", "-1,0,east", "the gap east of column -1, row 0 isn't between two dots"),
+        ("o!o", "0,0,east", "the mirror east of column 0, row 0 is pinned, so it can't be flipped"),
+        ("o-o", "0,0,east", "flipping the mirror east of column 0, row 0 wouldn't join two loops"),
+        ("o|", "5,5,south", "the mirror east of column 0, row 0 isn't between two dots"),
+    ] {
+        for start in ["0,0,ne,clockwise", "9,9,ne,clockwise"] {
+            let refused =
+                refusal("no flip", sketch, "picture.svg", &["--start", start, "--flip", gap]);
+            assert_eq!(refused, (1, format!("threshold: {reason}")));
+        }
     }
 }

@@ -26,6 +26,23 @@ fn the_flips_turn_her_design_into_the_line_and_one_undo_takes_them_back() {
 }
 
 #[test]
+fn her_flips_and_the_rest_are_one_edit_and_a_refused_list_is_none() {
+    let mut editor = editor("o|o|o");
+    let before = editor.design().clone();
+    let second_gap = Gap::EastOf(Dot { column: 1, row: 0 });
+    assert!(editor.join_at(&[FIRST_GAP, Gap::SouthOf(Dot { column: 0, row: 0 })]).is_err());
+    assert_eq!(*editor.design(), before);
+
+    let kolam = editor.join_at(std::slice::from_ref(&second_gap)).unwrap();
+    let gaps: Vec<_> = kolam.flips.into_iter().map(|flip| flip.gap).collect();
+    assert_eq!(gaps, [second_gap, FIRST_GAP]);
+    assert_eq!(*editor.design(), sketch::parse("o-o-o").unwrap());
+    assert!(editor.undo());
+    assert_eq!(*editor.design(), before);
+    assert!(!editor.undo());
+}
+
+#[test]
 fn a_pin_keeps_two_loops_apart_until_she_takes_it_out() {
     let mut editor = editor("o");
     editor.add_dot(Dot { column: 1, row: 0 });
