@@ -3,4 +3,5 @@
 set -eu
 
 stet build --lib rust kolam.stet -o dist/rust
-cargo test --offline --quiet --release --manifest-path hosts/rust/Cargo.toml --test speed -- --ignored
+cargo test --offline --quiet --release --manifest-path hosts/rust/Cargo.toml --test speed -- \
+  --ignored a_lesson

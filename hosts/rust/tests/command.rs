@@ -434,3 +434,21 @@ fn a_refused_gap_exits_with_1_after_a_fault_of_the_design_and_ahead_of_a_refused
         }
     }
 }
+
+#[test]
+fn she_can_name_every_flip_among_ten_thousand_dots() {
+    let dots = ["o"; 100].join("|");
+    let sketch = vec![dots; 100].join(&format!("\n{}\n", ["-"; 100].join(" ")));
+
+    // A comb: the first column is its back, and each row is a tooth.
+    let back = (0..99).map(|row| (0, row, "south"));
+    let teeth = (0..100).flat_map(|row| (0..99).map(move |column| (column, row, "east")));
+    let (mut options, mut expected) = (vec![], String::new());
+    for (column, row, side) in back.chain(teeth) {
+        options.push(format!("--flip {column},{row},{side}"));
+        expected +=
+            &format!("Flip the mirror {side} of column {column}, row {row}: Across to Along.\n");
+    }
+    let (report, _) = draw_with("comb", &sketch, &words(&options.join(" ")));
+    assert!(report == expected + "One line, of 40000 strokes.\n");
+}

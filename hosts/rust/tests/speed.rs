@@ -1,7 +1,12 @@
 //! The caller's work is timed against the library's, so that the machine's speed doesn't matter.
 
-use std::time::{Duration, Instant};
-use stet_kolam::{join, lesson, loops, Design, Direction, Gap, Quadrant, Start};
+use std::{
+    hash::{BuildHasher, BuildHasherDefault, DefaultHasher},
+    time::{Duration, Instant},
+};
+use stet_kolam::{
+    join, join_at, lesson, loops, Design, Direction, Dot, Gap, Quadrant, Setting, Start,
+};
 use threshold::{editor::Editor, practice, sketch, svg};
 
 /// A square of dots, with one mark in each gap of a row, and another in each gap of a column.
@@ -83,6 +88,62 @@ fn a_lesson_for_a_million_dots_takes_no_longer_than_joining_them() {
         let teach = || lesson(&design, Some(&start)).unwrap();
         if !(0..3).any(|_| time(teach) <= time(|| join(&design).unwrap())) {
             slow.push(*name);
+        }
+    }
+    assert!(slow.is_empty(), "{slow:?}");
+}
+
+/// Designs of about `side` by `side` dots, each with a list of gaps that she might name.
+fn designs_and_lists(side: usize) -> Vec<(String, Design, Vec<Gap>)> {
+    let sketches = [
+        ("bare", square(side, " ", " ")),
+        ("walls", square(side, "|", "-")),
+        ("islands", "o o\n\no o\n\n\n\n".repeat(side * side / 4)),
+        ("one row", vec!["o"; side * side].join("|")),
+    ];
+
+    let mut cases = vec![];
+    for (name, text) in sketches {
+        let design = sketch::parse(&text).unwrap();
+        let mut all: Vec<_> = join(&design).unwrap().flips.into_iter().map(|f| f.gap).collect();
+        cases.push((format!("{name}, naming one flip"), design.clone(), all[..1].to_vec()));
+
+        // A scattered order is the hardest on the cache.
+        all.sort_by_cached_key(|gap| BuildHasherDefault::<DefaultHasher>::default().hash_one(gap));
+        cases.push((format!("{name}, naming every flip"), design, all));
+    }
+
+    // Her one flip gives this design every symmetry, so there are then nine plans to try.
+    let mut design = sketch::parse(&square(side, "|", "-")).unwrap();
+    let (near, far) = (0, side as i32 - 1);
+    let ends = [(near, near), (far - 1, near), (near, far), (far - 1, far)];
+    let east = ends.map(|(column, row)| Gap::EastOf(Dot { column, row }));
+    let south = ends.map(|(row, column)| Gap::SouthOf(Dot { column, row }));
+    for mirror in &mut design.mirrors {
+        if east[1..].contains(&mirror.gap) || south.contains(&mirror.gap) {
+            mirror.setting = Setting::Along;
+        }
+    }
+    cases.push(("nearly symmetric".into(), design, east[..1].to_vec()));
+    cases
+}
+
+#[test]
+fn naming_flips_keeps_pace_with_joining() {
+    for (name, design, named) in designs_and_lists(120) {
+        let work = || Editor::new(design.clone()).join_at(&named).unwrap();
+        assert!(is_in_proportion(&design, work), "{name}");
+    }
+}
+
+#[test]
+#[ignore = "needs a release build and two quiet minutes, so slow/flips.sh runs it"]
+fn naming_flips_among_a_million_dots_takes_at_most_twice_as_long() {
+    let mut slow = vec![];
+    for (name, design, named) in designs_and_lists(1_000) {
+        let work = || join_at(&design, &named).unwrap();
+        if !(0..3).any(|_| time(work) <= 2 * time(|| join(&design).unwrap())) {
+            slow.push(name);
         }
     }
     assert!(slow.is_empty(), "{slow:?}");
