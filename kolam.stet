@@ -7,8 +7,9 @@ import ./src/board { Board, Design, Problem }
 import ./src/enclosing { drawing_goes_around_its_dots, goes_around }
 import ./src/grid { Corner, Dot, Gap, Stroke }
 import ./src/joining {
-  Flip, after, cannot_be_joined, each_joins_two_loops, flip_named, is_allowed, join_loops,
-  needs_standing_up, remaining_loops_cannot_be_joined,
+  Flip, after, can_be_flipped, flips_at, is_first_fault, joining_carries_on, cannot_be_joined,
+  each_joins_two_loops, flip_named, is_allowed, join_loops, needs_standing_up,
+  remaining_loops_cannot_be_joined,
 }
 import ./src/moves { has_no_repeat_under, kinds_lead_around_a_loop, kinds_of, lead_around }
 import ./src/teaching { LoopLesson, Start, is_rotation, rotations_are_a_drawing, teach }
@@ -47,6 +48,33 @@ export fn join(design: Design) -> Kolam fails Problem {
   claim succeeds == design.is_valid()
   claim if fails Problem(problem) { design.has_first(problem) }
 
+  // It's the answer for an empty list, so all that's claimed of `join_at` holds here too.
+  claim if succeeds {
+    join_at(design, []) returns kolam and identical(result, kolam)
+  }
+
+  // No answer that joins as much stands up fewer flat mirrors.
+  claim if succeeds and Board.of(design) returns given {
+    needs_standing_up(given, result.flips.count(flip => flip.from == :flat))
+  }
+
+  join_at(design, [])
+}
+
+// Flips the mirrors in the gaps that she names, in her order, and then joins the rest as `join`
+// would. A gap that's named twice counts once. Her list is refused if a gap isn't between two dots,
+// if its mirror is pinned, or if flipping it wouldn't join two loops.
+export fn join_at(design: Design, named: [Gap]) -> Kolam fails Problem {
+  claim terminates
+  claim never panics except [too_many_loops]
+
+  // A faulty design is refused as such. Otherwise her list is, just when it can't all be flipped.
+  claim if not design.is_valid() { fails Problem(problem) and design.has_first(problem) }
+  claim if Board.of(design) returns given { succeeds == can_be_flipped(given, named) }
+  claim if Board.of(design) returns given and fails Problem(problem) {
+    is_first_fault(given, named, problem)
+  }
+
   // A pinned mirror never moves.
   claim if succeeds {
     every flip in result.flips {
@@ -66,9 +94,15 @@ export fn join(design: Design) -> Kolam fails Problem {
     every flip in result.flips { is_allowed(given, flip) }
   }
 
-  // No answer that joins as much stands up fewer flat mirrors.
+  // Her flips come first. From there, no answer that joins as much stands up fewer flat mirrors.
   claim if succeeds and Board.of(design) returns given {
-    needs_standing_up(given, result.flips.count(flip => flip.from == :flat))
+    hers = flips_at(given, named)
+    hers.size <= result.flips.size
+      and result.flips[..hers.size] == hers
+      and needs_standing_up(
+        after(given, hers),
+        result.flips[hers.size..].count(flip => flip.from == :flat),
+      )
   }
 
   // The line is closed, obeys the flipped mirrors, and passes each corner of each dot once.
@@ -108,17 +142,12 @@ export fn join(design: Design) -> Kolam fails Problem {
     }
   }
 
-  join_at(design, [])
-}
-
-// Flips the mirrors in the gaps that she names, in her order, and then joins the rest as `join`
-// would. A gap that's named twice counts once. Her list is refused if a gap isn't between two dots,
-// if its mirror is pinned, or if flipping it wouldn't join two loops.
-export fn join_at(design: Design, named: [Gap]) -> Kolam fails Problem {
   var board = Board.of(design)
   spec start = board
   hers = flip_named(edit board, named)
+  spec midway = board
   rest = join_loops(edit board)
+  proof joining_carries_on(start, hers, midway, rest, board)
   line = line_of(board)
   proof remaining_loops_cannot_be_joined(start, board, line.loops())
   proof drawing_goes_around_its_dots(board, line.loops())

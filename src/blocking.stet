@@ -45,7 +45,8 @@ pub spec fn are_where_loops_meet(board: Board, gaps: [Gap]) -> Bool {
   every gap: Gap { gaps.has(gap) == loops_meet_at(board, gap) }
 }
 
-spec fn loops_meet_at(board: Board, gap: Gap) -> Bool {
+// Two different loops pass the mirror in this gap.
+pub spec fn loops_meet_at(board: Board, gap: Gap) -> Bool {
   mirror = board.mirrors.get(gap) else return false
   not on_one_loop(board, mirror.strands().0.corner(), mirror.strands().1.corner())
 }

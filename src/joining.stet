@@ -5,6 +5,7 @@
 // are its edges, and the mirrors to flip are a spanning forest, which Kruskal's algorithm finds.
 
 import graph { UnionFind }
+import ./blocking { loops_meet_at }
 import ./board { Board, Problem, Setting, partners_pair_up }
 import ./connection { corners_of, is_an_equivalence, is_closed, on_one_loop, partners_share_a_loop }
 import ./forest {
@@ -16,7 +17,7 @@ import ./splicing { flip_joins_two_loops, is_end, joins_two_loops, strands_cover
 import ./symmetry { preferred_gaps }
 import ./tracing { Loop, Meeting, Tracing, is_drawing, loop_is_whole, passes }
 
-part proofs/fewest, proofs/joining
+part proofs/fewest, proofs/joining, proofs/named
 
 must only panic explicitly
 
@@ -90,15 +91,70 @@ pub spec fn needs_standing_up(start: Board, count: Int) -> Bool {
   }
 }
 
+// The flips that she asks for by naming these gaps, each at its first place.
+pub spec fn flips_at(board: Board, named: [Gap]) -> [Flip] {
+  gap = named.last() else return []
+  earlier = named[..named.size - 1]
+  if earlier.has(gap) { return flips_at(board, earlier) }
+  from = board.mirrors.get(gap)?.setting else Setting.flat
+  flips_at(board, earlier) + [Flip { gap, from, to: from.flipped() }]
+}
+
+// Each gap is between two dots and isn't pinned, and in her order, each flip joins two loops.
+pub spec fn can_be_flipped(board: Board, named: [Gap]) -> Bool {
+  (every gap in named { board.mirrors.get(gap)?.is_pinned == false })
+    and each_joins_two_loops(board, flips_at(board, named))
+}
+
+// The problem names her first gap that isn't between two dots. If there's none, it names the first
+// that can't be flipped, and says why.
+pub spec fn is_first_fault(board: Board, named: [Gap], problem: Problem) -> Bool {
+  if named.first_where(gap => not board.mirrors.has(gap)) is some(gap) {
+    return problem == :stray_flip(gap)
+  }
+
+  any at, gap in named {
+    can_be_flipped(board, named[..at])
+      and not can_be_flipped(board, named[..at + 1])
+      and if board.mirrors.get(gap)?.is_pinned == true {
+        problem == :pinned_flip(gap)
+      } else {
+        problem == :flip_joins_nothing(gap)
+      }
+  }
+}
+
 // Flips the mirrors in the gaps that she named, in her order, and returns the flips. She's held to
 // the same rules as `join_loops`: a pinned mirror stays, and each flip has to join two loops.
 pub fn flip_named(edit board: Board, named: [Gap]) -> List<Flip> fails Problem {
+  spec start = old board
+  claim succeeds == can_be_flipped(start, named)
+  claim if fails Problem(problem) { is_first_fault(start, named, problem) }
+  claim if succeeds {
+    result == flips_at(start, named) and is_partly_joined(start, result, board)
+  }
+
   if named.is_empty() { return [] }  // This saves a tracing.
   if named.first_where(gap => not board.mirrors.has(gap)) is some(gap) { fail :stray_flip(gap) }
 
   tracing = Tracing.of(board)
   var flips = List<Flip>(), joined = UnionFind.new(), seen = Set<Gap>()
-  for gap in named {
+  for at, gap in named {
+    invariant every other: Gap { seen.has(other) == named[..at].has(other) }
+    invariant every other: Gap {
+      seen.has(other) or board.mirrors.get(other) == start.mirrors.get(other)
+    }
+
+    invariant flips == flips_at(start, named[..at]) and can_be_flipped(start, named[..at])
+    invariant identical(board, after(start, flips)) and identical(board.dots, start.dots)
+    invariant board.keeps_pins_of(start) and start.keeps_pins_of(board)
+    invariant every flip in flips { is_allowed(start, flip) }
+    invariant tracks_loops(joined, tracing, board)
+    invariant flipped_only_where_joined(joined, tracing, start, board)
+
+    spec board_before = board
+    spec joined_before = joined
+    proof first_gaps_can_be_flipped(start, named, at + 1)
     if not seen.add(gap) { continue }
     mirror = board.mirrors[gap]
     if mirror.is_pinned { fail :pinned_flip(gap) }
@@ -108,9 +164,12 @@ pub fn flip_named(edit board: Board, named: [Gap]) -> List<Flip> fails Problem {
     if not joined.union(first, second) { fail :flip_joins_nothing(gap) }
     flip = Flip { gap, from: mirror.setting, to: mirror.setting.flipped() }
     board.set(gap, flip.to)
+    spec meeting = Meeting { mirror, first, second }
+    proof flip_matches_union(start, tracing, meeting, board_before, joined_before, board, joined)
     flips.push(flip)
   }
 
+  proof loops_meet_only_at_unflipped_mirrors(start, tracing, board, joined)
   flips
 }
 
@@ -119,6 +178,7 @@ pub fn join_loops(edit board: Board) -> List<Flip> {
   spec start = old board
   claim identical(board, after(start, result)) and identical(board.dots, start.dots)
   claim every flip in result { is_allowed(start, flip) }
+  claim every flip in result { loops_meet_at(start, flip.gap) }
   claim each_joins_two_loops(start, result)
   claim is_fully_joined(start, board)
   claim board.keeps_pins_of(start)
@@ -131,6 +191,7 @@ pub fn join_loops(edit board: Board) -> List<Flip> {
     invariant identical(board, after(start, flips)) and identical(board.dots, start.dots)
     invariant board.keeps_pins_of(start)
     invariant every flip in flips { is_allowed(start, flip) }
+    invariant every flip in flips { loops_meet_at(start, flip.gap) }
     invariant each_joins_two_loops(start, flips)
     invariant tracks_loops(joined, tracing, board)
     invariant flipped_only_where_joined(joined, tracing, start, board)
