@@ -77,6 +77,7 @@ pub fn Tracing.of(board: Board, first: Stroke? = none) -> Tracing {
   var loops = List<Loop>(), loop_at = Map<Corner, LoopIndex>()
   if first is some(stroke) { add_loop(board, stroke, edit loops, edit loop_at) }
   for dot in board.dots {
+    // The loops so far are whole, and pass every corner of the dots that are done.
     invariant is_traced_so_far(board, loops, loop_at)
     invariant every corner: Corner {
       if board.dots.has(corner.dot) and not _rest.has(corner.dot) { loop_at.has(corner) }
@@ -134,7 +135,7 @@ fn follow(board: Board, start: Stroke) -> Loop {
   claim result.all_distinct(stroke => stroke.corner())
 
   var strokes: Loop = [start]
-  proof path_fits_the_board(board, strokes)
+  proof path_fits_the_board(board, strokes)  // The count below doesn't start out negative.
   loop {
     // No corner is passed twice, so the line has to close before they run out.
     invariant strokes.all_distinct(stroke => stroke.corner())
