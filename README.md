@@ -51,6 +51,36 @@ To keep a crossing, list it as `Flat` and pin it. [NOTES.md](NOTES.md) has the s
 Size is limited by memory. On the machine that it was written on, joining took about 1 ms for 15 by
 15 dots, 45 ms for 100 by 100, and 6 s and 1 GB for a million.
 
+## Say where to flip
+`join_at` also takes a list of gaps. It flips their mirrors first, in her order, and then joins the
+rest as `join` would. She gets one list of flips, hers first. A gap that's named twice counts once.
+
+```rust
+use stet_kolam::{join_at, Design, Dot, Flip, Gap, Setting};
+
+fn main() -> Result<(), Box<dyn std::error::Error>> {
+    let dots = [(0, 0), (1, 0), (0, 1), (1, 1)].map(|(column, row)| Dot { column, row });
+    let square = Design { dots: dots.to_vec(), mirrors: vec![] };
+
+    // Left to itself, the library would stand a mirror east of the first dot.
+    let gap = Gap::SouthOf(dots[1]);
+    let kolam = join_at(&square, &[gap.clone()])?;
+    assert_eq!(kolam.flips, [Flip { gap, from: Setting::Flat, to: Setting::Across }]);
+    Ok(())
+}
+```
+
+Her flips keep the same rules as any others, so a list is refused if it names one of these:
+
+| `Problem` | The gap |
+|-|-|
+| `StrayFlip` | doesn't have a dot on each side |
+| `PinnedFlip` | has a pinned mirror |
+| `FlipJoinsNothing` | has only one loop passing it, once her earlier flips are made |
+
+On a million dots, naming every flip took 0.7 to 1.4 times as long as naming none. The slowest case
+tried was one flip that gives the design every symmetry, at 1.8 times.
+
 ## Learn the line
 `lesson` teaches a design as it stands, and flips nothing. For each loop it gives the start, the
 shortest list of moves that repeats, how many times to make them, and all the strokes in that order.
@@ -101,6 +131,15 @@ It lists four flips, and draws one line of 100 strokes. In a sketch, `o` is a do
 mirrors, `!` and `=` are pinned ones, and `x` is a pinned crossing. The picture replaces a file
 only if that's empty or another SVG picture. test/hosts.sh runs its tests.
 
+After the two files, `--flip 2,1,east` or `--flip 2,1,south` names the gap on that side of column 2,
+row 1. It may be repeated, and mixed with the options below in any order. These four flips make the
+pinwheel spin the other way:
+
+```sh
+cargo run --manifest-path hosts/rust/Cargo.toml -- hosts/rust/sketches/pinwheel.txt dist/pinwheel.svg \
+  --flip 2,2,east --flip 4,2,south --flip 3,4,east --flip 2,3,south
+```
+
 Any of these options, after the two files, asks for a lesson on the joined design. It's printed
 after the report, and the picture marks each start with an arrowhead.
 
@@ -131,11 +170,15 @@ Do that once.
 ```
 
 ## What's proved
-The claims are on `join`, `loops` and `lesson`, in kolam.stet. For every design:
+The claims are on `join`, `join_at`, `loops` and `lesson`, in kolam.stet. For every design, and
+every list of gaps:
 - A pinned mirror is never flipped. A flip gives a standing mirror a quarter turn, or stands a flat
   one up like a wall.
 - Each flip, made in order, joins two different loops, and joins or splits no others.
-- No setting of the unpinned mirrors that joins as much stands up fewer flat ones.
+- The flips begin with those that she named, in her order, each at its first place. With an empty
+  list, the answer is `join`'s.
+- Once hers are made, no setting of the unpinned mirrors that joins as much stands up fewer flat
+  ones.
 - Each loop that's returned is closed, and bounces off the mirrors as they stand after the flips.
   Between them, the loops make each of the four strokes around each dot exactly once.
 - A single line has every dot inside it, and no empty place of the grid. If loops remain, each dot
@@ -148,6 +191,9 @@ The claims are on `join`, `loops` and `lesson`, in kolam.stet. For every design:
   any.
 - A design is refused just when it has no dots, a mirror that isn't between two dots, or two
   different mirrors in one gap. The reason that's given is true, and names the first faulty gap.
+- Otherwise her list is refused just when a gap in it isn't between two dots, is pinned, or wouldn't
+  join two loops in its turn. The reason is true, and names her first gap that isn't between two
+  dots, or else the first that can't be flipped.
 - Following only a lesson's starts, moves and times draws exactly the design's loops, each stroke
   once, and each loop ends where it began. That gives the lesson's own strokes, in their order.
 - No move is empty or split, even where the moves repeat or the loop closes. No shorter list, made
@@ -171,6 +217,10 @@ Where the proofs stop:
 - Which of several equally good flips is chosen. There's a design for each of the nine kinds of
   symmetry. On small random designs, the symmetries that are found are compared with the model's,
   and where there are none, no flip could be swapped for one nearer the middle.
+- That after her flips, the rest are the very ones that `join` would choose for the design as it
+  then stands.
+- That naming gaps takes at most twice as long as naming none. slow/flips.sh times nine lists on
+  designs of a million dots, and isn't part of `stet test`.
 - Where the first loop starts, and which way it sets off, and that "first" means in reading order.
 - That the loops she didn't choose are taught in the preview's order and direction, each from the
   move that holds its first stroke.
