@@ -170,42 +170,48 @@ Do that once.
 ```
 
 ## What's proved
-The claims are on `join`, `join_at`, `loops` and `lesson`, in kolam.stet. For every design, and
-every list of gaps:
+These hold for every design, list of gaps and start. The claims are on `join`, `join_at`, `loops`
+and `lesson`, in kolam.stet.
+
+The flips:
 - A pinned mirror is never flipped. A flip gives a standing mirror a quarter turn, or stands a flat
   one up like a wall.
 - Each flip, made in order, joins two different loops, and joins or splits no others.
-- The flips begin with those that she named, in her order, each at its first place. With an empty
-  list, the answer is `join`'s.
-- Once hers are made, no setting of the unpinned mirrors that joins as much stands up fewer flat
-  ones.
-- Each loop that's returned is closed, and bounces off the mirrors as they stand after the flips.
-  Between them, the loops make each of the four strokes around each dot exactly once.
+- The gaps that she names are flipped first, in her order. One that she names twice is flipped just
+  the first time. If she names none, `join_at` gives the same answer as `join`.
+- Beyond those that she names, as few flat mirrors as possible are stood up.
+
+The line:
+- Each loop is closed, and bounces off the mirrors as they stand after the flips. Between them, the
+  loops make each of the four strokes around each dot exactly once.
 - A single line has every dot inside it, and no empty place of the grid. If loops remain, each dot
-  is inside at least one. "Inside" means that a ray from the dot crosses the loop an odd number of
-  times, so a line that winds twice around a hole doesn't have it inside.
-- Loops are reported as apart only if there are at least two, and no setting of the unpinned mirrors
-  could join any two of them. Otherwise there's one line.
-- Each blocking pin is a mirror that she pinned, and is listed once. They're exactly the mirrors
-  whose flip would still join two loops. While they stay, no setting of all the other mirrors joins
-  any.
-- A design is refused just when it has no dots, a mirror that isn't between two dots, or two
-  different mirrors in one gap. The reason that's given is true, and names the first faulty gap.
-- Otherwise her list is refused just when a gap in it isn't between two dots, is pinned, or wouldn't
-  join two loops in its turn. The reason is true, and names her first gap that isn't between two
-  dots, or else the first that can't be flipped.
-- Following only a lesson's starts, moves and times draws exactly the design's loops, each stroke
-  once, and each loop ends where it began. That gives the lesson's own strokes, in their order.
-- No move is empty or split, even where the moves repeat or the loop closes. No shorter list, made
-  any number of times, gives the same moves.
+  is inside at least one. "Inside" means that going east from there crosses the loop an odd number
+  of times. So the hole in a ring of dots counts as outside, though the line surrounds it.
+- She gets one line whenever her dots and pins allow it. Otherwise she gets two or more loops, and
+  no setting of the unpinned mirrors could join any two of them.
+- With those loops, `blocking_pins` lists each pinned mirror whose flip would join two of them,
+  once, and nothing else. Unless she changes one of those mirrors, changing others joins nothing.
+
+A lesson:
+- Following only its starts, moves and times draws exactly the design's loops, each stroke once, and
+  each loop ends where it began. The strokes that it lists are the ones she draws, in that order.
+- No move is empty, and no run of one kind is split between two moves, even where the moves repeat
+  or the loop closes. No shorter list of moves would do as the repeat.
 - The stroke that she chose is in the first move of the first loop, in her direction. If that's the
   loop's only move, it starts at that stroke.
-- A lesson is refused just when the design is faulty, with that reason, or else when her start has
-  no dot, naming that place.
-- Every call ends, and no index or sum can go out of range.
+
+A call is refused for each of these reasons, and for no other. The first that applies is given:
+1. The design has no dots.
+2. A mirror isn't between two dots, or a gap has two different mirrors. The first such gap is named.
+3. A gap in her list isn't between two dots. The first in her list is named.
+4. A gap in her list is pinned, or its flip wouldn't join two loops once her earlier ones are made.
+   The first in her list is named, with the reason.
+5. The start of her lesson has no dot. That place is named.
+
+Every call ends, and no index or sum can go out of range.
 
 Where the proofs stop:
-- One thing is checked at run time, and would abort the call: that there are at most 2^32 loops.
+- A design with more than 2^32 loops aborts the call. That's checked on every call.
 - A call can also end by running out of memory, or by filling a table, which holds 2^32 - 1 entries
   and needs four for each dot. Nothing is proved of how long it takes.
 - The claims and the code share the rule for how the line bounces. Lemmas in src/board.stet and
@@ -221,7 +227,8 @@ Where the proofs stop:
   then stands.
 - That naming gaps takes at most twice as long as naming none. slow/flips.sh times nine lists on
   designs of a million dots, and isn't part of `stet test`.
-- Where the first loop starts, and which way it sets off, and that "first" means in reading order.
+- Where the first loop starts, and which way it sets off.
+- That a design's "first" faulty gap is the first in reading order.
 - That the loops she didn't choose are taught in the preview's order and direction, each from the
   move that holds its first stroke.
 - That a lesson takes no longer than joining. slow/lesson.sh times five designs of about a million
