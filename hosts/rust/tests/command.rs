@@ -1,6 +1,6 @@
 mod common;
 
-use common::{command, draw, draw_with, folder, read};
+use common::{command, draw, draw_with, folder, read, PINWHEEL};
 use std::{fs, process::Stdio};
 
 #[test]
@@ -254,8 +254,6 @@ fn the_pinwheel_is_seventeen_moves_made_four_times() {
         assert_eq!(bright_and_faint(&picture), (vec![100], vec![]));
     }
 }
-
-const PINWHEEL: &str = include_str!("../sketches/pinwheel.txt");
 
 /// The flips that make the pinwheel spin the other way.
 const OTHER_WAY: &str = "--flip 2,2,east --flip 4,2,south --flip 3,4,east --flip 2,3,south";

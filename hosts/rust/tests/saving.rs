@@ -2,8 +2,10 @@
 
 mod common;
 
-use common::{command, draw, folder, read};
-use std::{fs, path::PathBuf};
+use common::{command, draw, folder, read, PINWHEEL};
+use std::{fs, path::PathBuf, process::Command};
+
+const LAMP: &str = include_str!("../sketches/lamp.txt");
 
 #[test]
 fn a_sketch_is_not_replaced_by_its_own_picture() {
@@ -31,7 +33,7 @@ fn a_file_is_replaced_just_when_it_is_empty_or_a_picture_however_it_is_reached()
         (&older.as_bytes()[..40], true),
         (b"<?xml version='1.0'?>\n<!-- Saved by another program -->\n<svg/>", true),
         (b"o|o", false),
-        (include_bytes!("../sketches/lamp.txt"), false),
+        (LAMP.as_bytes(), false),
         (b"oo, a sketch with a slip in it", false),
         (b"Remember to send lamp.svg", false),
         (b"\x89PNG\r\n", false),
@@ -57,4 +59,47 @@ fn a_file_is_replaced_just_when_it_is_empty_or_a_picture_however_it_is_reached()
         }
     }
     assert_eq!(wrong, []);
+}
+
+/// Draws the pinwheel over a file, which has to be either wholly replaced, or refused and unchanged.
+fn is_replaced(name: &str, before: &[u8]) -> bool {
+    let (_, pinwheel) = draw(name, PINWHEEL);
+    let folder = folder(name);
+    fs::write(folder.join("picture.svg"), before).unwrap();
+    let output = command(&folder, PINWHEEL, "picture.svg").output().unwrap();
+    let after = fs::read(folder.join("picture.svg")).unwrap();
+    if output.status.success() {
+        assert!(after == pinwheel.as_bytes());
+    } else {
+        assert_eq!((output.status.code(), &output.stderr[..]), (Some(1), NOT_A_PICTURE));
+        assert!(after == before && output.stdout.is_empty());
+    }
+    output.status.success()
+}
+
+#[test]
+fn a_page_a_note_or_an_archive_with_a_drawing_in_it_is_not_replaced() {
+    let folder = folder("archive");
+    assert!(command(&folder, PINWHEEL, "picture.svg").output().unwrap().status.success());
+    let mut tar = Command::new("tar");
+    tar.current_dir(folder).args(["cf", "-", "sketch.txt", "picture.svg"]);
+    let archive = tar.output().unwrap().stdout;
+
+    let hers: [&[u8]; 6] = [
+        br#"<!doctype html><p>Notes for Pongal.</p><svg width="9" height="9"></svg>"#,
+        b"To do: ask what the <svg> tag means.",
+        &archive,
+        b"<!-- <svg> --><html></html>",
+        b"<!DOCTYPE html><svg></svg>",
+        b"<svgs>mine</svgs>",
+    ];
+    assert_eq!(hers.map(|before| is_replaced("hers", before)), [false; 6]);
+}
+
+#[test]
+fn an_empty_file_or_a_picture_from_any_program_is_replaced() {
+    let (_, lamp) = draw("pictures", LAMP);
+    let with_prolog = "<?xml version=\"1.0\"?>\n<!-- a > b -->\n<!DOCTYPE svg>\n<svg></svg>\n";
+    let pictures = ["", &lamp, &lamp[..40], "<svg/>", with_prolog];
+    assert_eq!(pictures.map(|before| is_replaced("pictures", before.as_bytes())), [true; 5]);
 }

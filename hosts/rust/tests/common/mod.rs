@@ -6,6 +6,8 @@ use std::{
     process::Command,
 };
 
+pub const PINWHEEL: &str = include_str!("../../sketches/pinwheel.txt");
+
 /// An empty folder for one test.
 pub fn folder(name: &str) -> PathBuf {
     let folder = Path::new(env!("CARGO_TARGET_TMPDIR")).join(name);
