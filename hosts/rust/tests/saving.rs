@@ -103,3 +103,52 @@ fn an_empty_file_or_a_picture_from_any_program_is_replaced() {
     let pictures = ["", &lamp, &lamp[..40], "<svg/>", with_prolog];
     assert_eq!(pictures.map(|before| is_replaced("pictures", before.as_bytes())), [true; 5]);
 }
+
+/// Each file is put together from parts that are known to be allowed or not, so nothing here parses.
+#[test]
+fn a_file_is_a_picture_just_when_its_svg_tag_comes_after_nothing_but_a_prolog() {
+    let prologs: [(&[u8], bool); 14] = [
+        (b"", true),
+        (b" \t\r\n", true),
+        (b"<??>", true),
+        (b"<?note > --> <svg> <!-- ?>", true),
+        (b"<?><svg>?>", true),
+        (b"<!-- > ?> <svg> <? caf\xe9 -->", true),
+        (b"<!--><svg>-->", true),
+        (b"<!DOCTYPE svg PUBLIC '-//W3C//DTD SVG 1.1//EN'\n 'svg11.dtd'>", true),
+        (b"<!DOCTYPE svg [<!ENTITY a 'b'>]>", false),
+        (b"<!DOCTYPE html>", false),
+        (b"<!doctype svg>", false),
+        (b"<html>", false),
+        (b"\0", false),
+        (b" \xef\xbb\xbf", false),
+    ];
+    let bodies = [
+        ("<svg>", true),
+        ("<svg/", true),
+        ("<svg\nand then anything", true),
+        ("<svg", false),
+        ("<svg:svg>", false),
+        ("<SVG>", false),
+        ("<? <svg>", false),
+        ("<!-- <svg>", false),
+        ("<!DOCTYPE svg <svg ", false),
+    ];
+    let check = |parts: &[&[u8]], expected| {
+        let file = parts.concat();
+        assert_eq!(is_replaced("parts", &file), expected, "{}", file.escape_ascii());
+    };
+
+    for (prolog, is_prolog) in prologs {
+        for mark in ["", "\u{feff}"] {
+            for (body, is_svg) in bodies {
+                check(&[mark.as_bytes(), prolog, body.as_bytes()], is_prolog && is_svg);
+            }
+            check(&[mark.as_bytes(), prolog], mark.is_empty() && prolog.is_empty());
+        }
+        for (more, is_more_prolog) in prologs {
+            check(&[prolog, more, prolog, b"<svg>"], is_prolog && is_more_prolog);
+        }
+        check(&[&prolog.repeat(10_000), b"<svg>"], is_prolog);
+    }
+}
