@@ -43,6 +43,8 @@
 - She may turn a pinned mirror by hand, and it stays pinned.
 - The picture has six colors for its loops, and repeats them.
 - An unpinned crossing has no mark in the picture, whether or not it's listed.
+- In telling whether a file is a picture, capitals matter. A byte order mark counts only if it's
+  UTF-8's and comes first. White space is a space, a tab, a form feed or a line ending.
 - The command saves the picture before it prints its report. It exits with 1 if either fails, unless
   the report's reader just stopped early. A save that fails may leave part of a picture.
 

@@ -128,8 +128,12 @@ cargo run --manifest-path hosts/rust/Cargo.toml -- hosts/rust/sketches/pinwheel.
 ```
 
 It lists four flips, and draws one line of 100 strokes. In a sketch, `o` is a dot, `|` and `-` are
-mirrors, `!` and `=` are pinned ones, and `x` is a pinned crossing. The picture replaces a file
-only if that's empty or another SVG picture. test/hosts.sh runs its tests.
+mirrors, `!` and `=` are pinned ones, and `x` is a pinned crossing. test/hosts.sh runs its tests.
+
+The picture replaces a file only if that's empty or another picture. A file is a picture only if it
+begins with `<svg` and then white space, `>` or `/`. Before that it may have only a byte order mark,
+white space, and any of `<?…?>`, `<!--…-->` and `<!DOCTYPE svg…>`, each ending at its first closing
+mark. The rest isn't checked.
 
 After the two files, `--flip 2,1,east` or `--flip 2,1,south` names the gap on that side of column 2,
 row 1. It may be repeated, and mixed with the options below in any order. These four flips make the

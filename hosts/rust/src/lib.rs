@@ -2,6 +2,7 @@
 
 pub mod editor;
 pub mod options;
+pub mod picture;
 pub mod practice;
 pub mod sketch;
 pub mod svg;

@@ -14,7 +14,7 @@ use stet_kolam::{lesson, Flip, Gap, Kolam, Line, LoopLesson};
 use threshold::{
     editor::Editor,
     options::{self, Options, Practice},
-    practice, sketch, svg,
+    picture, practice, sketch, svg,
 };
 
 const USAGE: &str = "usage: threshold SKETCH.txt PICTURE.svg [--practice] [--upto N] \
@@ -64,7 +64,7 @@ fn draw(sketch_file: &Path, picture_file: &Path, options: Options) -> Result<(),
         (None, Line::One(strokes)) => (svg::render(design, std::slice::from_ref(strokes)), vec![]),
         (None, Line::Apart { loops, .. }) => (svg::render(design, loops), vec![]),
     };
-    save_picture(picture_file, &picture)
+    picture::save(picture_file, &picture)
         .map_err(|error| format!("can't write {}: {error}", picture_file.display()))?;
 
     match report(&kolam, &lessons, BufWriter::new(io::stdout().lock())) {
@@ -89,17 +89,6 @@ fn report(kolam: &Kolam, lessons: &[LoopLesson], mut out: impl Write) -> io::Res
     }
     practice::print(lessons, &mut out)?;
     out.flush()
-}
-
-/// Replaces only an earlier picture, so that a slip on the command line can't cost her a sketch.
-fn save_picture(file: &Path, picture: &str) -> io::Result<()> {
-    if file.is_file() {
-        let earlier = fs::read(file)?;
-        if !earlier.is_empty() && !String::from_utf8_lossy(&earlier).contains("<svg") {
-            return Err(io::Error::other("it isn't an SVG picture"));
-        }
-    }
-    fs::write(file, picture)
 }
 
 fn describe(gap: &Gap) -> String {
