@@ -193,6 +193,21 @@ fn an_option_is_not_taken_for_the_name_of_the_picture() {
     assert_eq!(refusal("forgotten", RING, "--practice", &[]), expected);
     assert_eq!(refusal("forgotten", RING, "--flip", &[]), expected);
     assert_eq!(refusal("forgotten", RING, "--flip", &["0,0,east"]), expected);
+    for mistyped in ["--flip=2,2,east", "--practise", "--help", "-h", "-"] {
+        assert_eq!(refusal("forgotten", PINWHEEL, mistyped, &[]), expected);
+    }
+}
+
+#[test]
+fn a_picture_whose_name_begins_with_a_dash_is_saved_by_its_path() {
+    let (report, picture) = draw("odd", PINWHEEL);
+    assert_eq!(report.matches("Flip").count(), 4);
+    assert!(report.ends_with("One line, of 100 strokes.\n"));
+
+    let folder = folder("odd");
+    let output = command(&folder, PINWHEEL, "./-odd.svg").output().unwrap();
+    assert_eq!((output.status.code(), output.stdout), (Some(0), report.into_bytes()));
+    assert_eq!(read(&folder, "-odd.svg"), picture);
 }
 
 #[test]
