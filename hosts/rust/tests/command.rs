@@ -1,7 +1,10 @@
 mod common;
 
 use common::{command, draw, draw_with, folder, read, PINWHEEL};
-use std::{fs, process::Stdio};
+use std::{
+    fs,
+    process::{Command, Stdio},
+};
 
 #[test]
 fn it_reports_the_flips_and_the_loops_that_remain() {
@@ -195,6 +198,30 @@ fn an_option_is_not_taken_for_the_name_of_the_picture() {
     assert_eq!(refusal("forgotten", RING, "--flip", &["0,0,east"]), expected);
     for mistyped in ["--flip=2,2,east", "--practise", "--help", "-h", "-"] {
         assert_eq!(refusal("forgotten", PINWHEEL, mistyped, &[]), expected);
+    }
+}
+
+#[test]
+fn either_file_is_a_mistake_just_when_its_name_begins_with_a_dash() {
+    let starts = [("-", true), ("--", true), ("./-", false), ("a-", false), (" -", false)];
+    let rests = ["", "h", "help", "practice", "practise", "flip=2,2,east", "1", "é.svg"];
+    for (start, is_mistake) in starts {
+        for name in rests.map(|rest| format!("{start}{rest}")) {
+            for (sketch_file, picture_file) in [("sketch.txt", &name[..]), (&name, "sketch.txt")] {
+                let folder = folder("dashes");
+                fs::write(folder.join(sketch_file), PINWHEEL).unwrap();
+                let mut command = Command::new(env!("CARGO_BIN_EXE_threshold"));
+                command.current_dir(&folder).args([sketch_file, picture_file]);
+                let output = command.output().unwrap();
+
+                let has_usage = String::from_utf8(output.stderr).unwrap().contains("\nusage: ");
+                let files = fs::read_dir(&folder).unwrap().count();
+                let expected = if is_mistake { (Some(2), true, 1) } else { (Some(0), false, 2) };
+                assert_eq!((output.status.code(), has_usage, files), expected, "{command:?}");
+                assert_eq!(output.stdout.is_empty(), is_mistake, "{command:?}");
+                assert_eq!(read(&folder, sketch_file), PINWHEEL);
+            }
+        }
     }
 }
 
