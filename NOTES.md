@@ -68,9 +68,8 @@
   and direction. Each starts where the move that holds her stroke, or else its first stroke, begins.
   A loop that's a single move starts at that very stroke.
 - An unknown or malformed option exits with 2, as does a repeated one other than `--flip`, and a
-  refused start with 1. Neither touches the picture. An option's name in the place of a file is
-  malformed, and so is a column or a row that doesn't fit in 32 bits. `--upto` takes any number of
-  digits.
+  refused start with 1. Neither touches the picture. A column or a row that doesn't fit in 32 bits
+  is malformed. `--upto` takes any number of digits.
 - The bright line covers whole strokes, from one side of a cell to another, so it can begin or end
   halfway through a bend. An arrowhead is on the middle of its loop's first stroke, at the corner
   that the start names. Dots, mirrors and arrowheads are never faint.

@@ -135,6 +135,9 @@ begins with `<svg` and then white space, `>` or `/`. Before that it may have onl
 white space, and any of `<?…?>`, `<!--…-->` and `<!DOCTYPE svg…>`, each ending at its first closing
 mark. The rest isn't checked.
 
+If either file's name begins with `-`, the command shows its usage and writes nothing. To use such a
+name, write `./-odd.svg`.
+
 After the two files, `--flip 2,1,east` or `--flip 2,1,south` names the gap on that side of column 2,
 row 1. It may be repeated, and mixed with the options below in any order. These four flips make the
 pinwheel spin the other way:

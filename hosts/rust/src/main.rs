@@ -40,8 +40,8 @@ fn main() -> ExitCode {
 }
 
 fn read_args(args: &[OsString]) -> Result<(&Path, &Path, Options), String> {
-    // If she forgets the picture's name, it mustn't be saved as "--practice".
-    let is_file = |arg: &OsString| options::NAMES.iter().all(|name| arg != name);
+    // If she forgets the picture's name, an option mustn't take its place, however it's spelled.
+    let is_file = |arg: &OsString| !arg.as_encoded_bytes().starts_with(b"-");
     match args {
         [sketch_file, picture_file, rest @ ..] if is_file(sketch_file) && is_file(picture_file) => {
             Ok((sketch_file.as_ref(), picture_file.as_ref(), options::parse(rest)?))

@@ -3,8 +3,6 @@
 use std::ffi::OsString;
 use stet_kolam::{Direction, Dot, Gap, Quadrant, Start};
 
-pub const NAMES: [&str; 4] = ["--flip", "--practice", "--start", "--upto"];
-
 /// What she asked for.
 pub struct Options {
     /// The gaps to flip first, in her order.
