@@ -1,9 +1,16 @@
 //! What the command does to her files when it saves a picture.
 
+#![cfg(unix)]
+
 mod common;
 
 use common::{command, draw, folder, read, PINWHEEL};
-use std::{fs, path::PathBuf, process::Command};
+use std::{
+    fs::{self, Permissions},
+    os::unix::fs::{symlink, FileTypeExt, MetadataExt, PermissionsExt},
+    path::PathBuf,
+    process::{Command, Output},
+};
 
 const LAMP: &str = include_str!("../sketches/lamp.txt");
 
@@ -19,12 +26,11 @@ fn a_sketch_is_not_replaced_by_its_own_picture() {
 /// What the program says of picture.svg when it has something else in it.
 const NOT_A_PICTURE: &[u8] = b"threshold: can't write picture.svg: it isn't an SVG picture\n";
 
-#[cfg(unix)]
 #[test]
 fn a_file_is_replaced_just_when_it_is_empty_or_a_picture_however_it_is_reached() {
     type Link = fn(PathBuf, PathBuf) -> std::io::Result<()>;
     let links: [(&str, Link); 3] =
-        [("name", fs::rename), ("hard link", fs::hard_link), ("link", std::os::unix::fs::symlink)];
+        [("name", fs::rename), ("hard link", fs::hard_link), ("link", symlink)];
     let (_, older) = draw("older", "o");
     let (_, newer) = draw("newer", "o|o");
     let contents: [(&[u8], bool); 9] = [
@@ -151,4 +157,54 @@ fn a_file_is_a_picture_just_when_its_svg_tag_comes_after_nothing_but_a_prolog() 
         }
         check(&[&prolog.repeat(10_000), b"<svg>"], is_prolog);
     }
+}
+
+/// Runs a command from a shell, after a line that sets its limits or opens files for it.
+fn run_after(line: &str, command: &Command) -> Output {
+    let mut shell = Command::new("sh");
+    shell.current_dir(command.get_current_dir().unwrap());
+    shell.args(["-ec", &format!("{line}; exec \"$0\" \"$@\"")]);
+    shell.arg(command.get_program()).args(command.get_args()).output().unwrap()
+}
+
+/// Makes a write past 1 KB return an error. The shell counts in blocks of 512 bytes.
+const LIMIT_TO_1_KB: &str = "trap '' XFSZ; ulimit -f 2";
+
+#[test]
+fn a_failed_save_keeps_the_earlier_picture_and_leaves_no_new_file() {
+    let (_, lamp) = draw("limited", LAMP);
+    let folder = folder("limited");
+    fs::write(folder.join("lamp.svg"), &lamp).unwrap();
+    for name in ["lamp.svg", "new.svg"] {
+        let output = run_after(LIMIT_TO_1_KB, &command(&folder, PINWHEEL, name));
+        let complaint = format!("threshold: can't write {name}: File too large (os error 27)\n");
+        assert_eq!(String::from_utf8(output.stderr).unwrap(), complaint);
+        assert_eq!((output.status.code(), output.stdout), (Some(1), vec![]));
+        assert!(read(&folder, "lamp.svg") == lamp);
+        assert_eq!(fs::read_dir(&folder).unwrap().count(), 2);
+    }
+}
+
+#[test]
+fn a_link_to_a_private_picture_in_another_folder_leads_to_the_new_one() {
+    let ((_, lamp), (_, pinwheel)) = (draw("linked", LAMP), draw("linked", PINWHEEL));
+    let (folder, private) = (folder("linked"), folder("private").join("lamp.svg"));
+    fs::write(&private, lamp).unwrap();
+    fs::set_permissions(&private, Permissions::from_mode(0o600)).unwrap();
+    symlink(&private, folder.join("picture.svg")).unwrap();
+
+    assert!(command(&folder, PINWHEEL, "picture.svg").output().unwrap().status.success());
+    assert_eq!(fs::read_link(folder.join("picture.svg")).unwrap(), private);
+    assert!(fs::read_to_string(&private).unwrap() == pinwheel);
+    assert_eq!(fs::metadata(&private).unwrap().mode() & 0o7777, 0o600);
+}
+
+#[test]
+fn a_device_or_a_pipe_can_take_the_picture() {
+    let (report, picture) = draw("streams", PINWHEEL);
+    for (name, printed) in [("/dev/stdout", picture + &report), ("/dev/null", report)] {
+        let output = command(&folder("streams"), PINWHEEL, name).output().unwrap();
+        assert!(output.status.success() && output.stdout == printed.as_bytes(), "{output:?}");
+    }
+    assert!(fs::metadata("/dev/null").unwrap().file_type().is_char_device());
 }
