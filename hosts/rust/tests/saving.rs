@@ -6,10 +6,11 @@ mod common;
 
 use common::{command, draw, folder, read, PINWHEEL};
 use std::{
+    collections::BTreeMap,
     fs::{self, Permissions},
     os::unix::fs::{symlink, FileTypeExt, MetadataExt, PermissionsExt},
-    path::PathBuf,
-    process::{Command, Output},
+    path::{Path, PathBuf},
+    process::{Command, Output, Stdio},
 };
 
 const LAMP: &str = include_str!("../sketches/lamp.txt");
@@ -207,4 +208,130 @@ fn a_device_or_a_pipe_can_take_the_picture() {
         assert!(output.status.success() && output.stdout == printed.as_bytes(), "{output:?}");
     }
     assert!(fs::metadata("/dev/null").unwrap().file_type().is_char_device());
+}
+
+/// What she can see of a file, a link or a folder.
+#[derive(Clone, PartialEq)]
+struct Entry {
+    mode: u32,
+    owner_and_group: (u32, u32),
+    link: Option<PathBuf>,
+    contents: Option<String>,
+}
+
+/// Everything in a folder, at any depth.
+fn entries(folder: &Path) -> BTreeMap<PathBuf, Entry> {
+    let mut all = BTreeMap::new();
+    for path in fs::read_dir(folder).unwrap().map(|entry| entry.unwrap().path()) {
+        let found = fs::symlink_metadata(&path).unwrap();
+        if found.is_dir() {
+            all.extend(entries(&path));
+        }
+        let entry = Entry {
+            mode: found.mode(),
+            owner_and_group: (found.uid(), found.gid()),
+            link: fs::read_link(&path).ok(),
+            contents: found.is_file().then(|| fs::read_to_string(&path).unwrap()),
+        };
+        all.insert(path, entry);
+    }
+    all
+}
+
+#[test]
+fn a_save_changes_only_the_contents_of_the_picture_and_a_failed_one_changes_nothing() {
+    let ((_, lamp), (report, pinwheel)) = (draw("layouts", LAMP), draw("layouts", PINWHEEL));
+    let longest = "n".repeat(255);
+
+    // How to lay out her files, and where picture.svg then leads, if it can be saved at all.
+    let layouts = [
+        ("true", Some("picture.svg")),
+        ("touch picture.svg", Some("picture.svg")),
+        ("cp a/lamp.svg picture.svg; chmod 640 picture.svg", Some("picture.svg")),
+        ("cp a/lamp.svg picture.svg; chmod 777 picture.svg", Some("picture.svg")),
+        ("touch picture.svg; [ $(id -u) != 0 ] || chown 1:2 picture.svg", Some("picture.svg")),
+        ("ln a/lamp.svg picture.svg", Some("picture.svg")),
+        ("ln -s a/lamp.svg picture.svg", Some("a/lamp.svg")),
+        ("ln -s a/next picture.svg; ln -s new.svg a/next", Some("a/new.svg")),
+        ("ln -s a/b b; ln -s b/next picture.svg; ln -s ../lamp.svg b/next", Some("a/lamp.svg")),
+        (&format!("ln -s {longest} picture.svg"), Some(&longest)),
+        ("ln -s missing/new.svg picture.svg", None),
+        ("ln -s missing/ picture.svg", None),
+        ("ln -s picture.svg picture.svg", None),
+        ("mkdir picture.svg", None),
+    ];
+    let enough = pinwheel.len().div_ceil(512);
+    for (layout, target) in layouts {
+        for blocks in [0, 2, enough - 1, enough] {
+            // Going past the limit also sends a signal, which her shell may or may not ignore.
+            for action in ["''", "-"] {
+                let folder = folder("layouts");
+                fs::create_dir_all(folder.join("a/b")).unwrap();
+                fs::write(folder.join("a/lamp.svg"), &lamp).unwrap();
+                let made = Command::new("sh").current_dir(&folder).args(["-ec", layout]).status();
+                assert!(made.unwrap().success());
+                let command = command(&folder, PINWHEEL, "picture.svg");
+
+                let (mut expected, mut answer) = (entries(&folder), (Some(1), vec![]));
+                if let Some(target) = target.filter(|_| blocks == enough) {
+                    let new_file = expected[&folder.join("sketch.txt")].clone();
+                    let picture = expected.entry(folder.join(target)).or_insert(new_file);
+                    picture.contents = Some(pinwheel.clone());
+                    answer = (Some(0), report.clone().into_bytes());
+                }
+                let limit = format!("trap {action} XFSZ; ulimit -f {blocks}");
+                let output = run_after(&limit, &command);
+                assert_eq!((output.status.code(), output.stdout), answer, "{layout}; {limit}");
+                assert!(entries(&folder) == expected, "{layout}; {limit}");
+            }
+        }
+    }
+}
+
+#[cfg(target_os = "linux")]
+#[test]
+fn a_picture_that_she_may_not_write_is_refused() {
+    let folder = folder("read only");
+    fs::write(folder.join("picture.svg"), "<svg/>").unwrap();
+    fs::set_permissions(folder.join("picture.svg"), Permissions::from_mode(0o444)).unwrap();
+    let command = command(&folder, PINWHEEL, "picture.svg");
+    let before = entries(&folder);
+
+    // Root may write any file, unless it gives up that right.
+    let line = r#"[ $(id -u) != 0 ] || exec setpriv --bounding-set=-dac_override "$0" "$@""#;
+    let output = run_after(line, &command);
+    let complaint = "threshold: can't write picture.svg: Permission denied (os error 13)\n";
+    assert_eq!(String::from_utf8(output.stderr).unwrap(), complaint);
+    assert_eq!((output.status.code(), output.stdout), (Some(1), vec![]));
+    assert!(entries(&folder) == before);
+}
+
+#[cfg(target_os = "linux")]
+#[test]
+fn an_open_file_that_has_no_name_can_take_the_picture() {
+    let (_, pinwheel) = draw("nameless", PINWHEEL);
+    let folder = folder("nameless");
+    let held = fs::File::create_new(folder.join("held")).unwrap();
+    let output = run_after("exec 3>held; rm held", &command(&folder, PINWHEEL, "/dev/fd/3"));
+    assert!(output.status.success(), "{output:?}");
+    assert!(std::io::read_to_string(held).unwrap() == pinwheel);
+    assert_eq!(fs::read_dir(&folder).unwrap().count(), 1);
+}
+
+#[test]
+fn several_saves_at_once_leave_one_whole_picture() {
+    let sketches = [LAMP, PINWHEEL, "o", "o|o"];
+    let pictures = sketches.map(|sketch| draw("at once", sketch).1);
+    for _ in 0..20 {
+        let shared = folder("at once");
+        let runs = [0, 1, 2, 3].map(|at| {
+            let own = folder(&format!("at once {at}"));
+            command(&own, sketches[at], "../at once/picture.svg")
+        });
+        for mut child in runs.map(|mut run| run.stdout(Stdio::null()).spawn().unwrap()) {
+            assert!(child.wait().unwrap().success());
+        }
+        assert!(pictures.contains(&read(&shared, "picture.svg")));
+        assert_eq!(fs::read_dir(&shared).unwrap().count(), 1);
+    }
 }
