@@ -19,6 +19,8 @@
 7. No shorter list of whole moves would do as the repeat.
 8. If I name no gap, every answer is the one that I'd get without a list.
 9. The flips that I'm given, made in order on my design, give exactly the line that I'm shown.
+10. The command never replaces a file of mine unless it's empty or a picture, and a save that fails
+    leaves my files as they were.
 
 ## Other rules
 - Dots sit on a square grid. Two dots are neighbors only if they're side by side in a row or a
@@ -46,7 +48,14 @@
 - In telling whether a file is a picture, capitals matter. A byte order mark counts only if it's
   UTF-8's and comes first. White space is a space, a tab, a form feed or a line ending.
 - The command saves the picture before it prints its report. It exits with 1 if either fails, unless
-  the report's reader just stopped early. A save that fails may leave part of a picture.
+  the report's reader just stopped early.
+- A saved picture is a new file under the old name. So another hard link keeps the earlier picture,
+  a folder that she may not write in is refused, and a report that's sent to the picture's own file
+  is lost. Of several saves at once, the last to finish wins.
+- The new file has the earlier one's permission bits, and its owner and group where she may set
+  them. Access control lists and other extended attributes aren't carried over.
+- A symbolic link that leads to no file gets the picture where it leads.
+- A command that's killed while it saves may leave a draft, `.threshold-….tmp`, beside the picture.
 
 ## Rules of the gaps that she names
 - Their mirrors are flipped first, in her order, and a flat one is stood up even if turning another

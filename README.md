@@ -135,6 +135,11 @@ begins with `<svg` and then white space, `>` or `/`. Before that it may have onl
 white space, and any of `<?…?>`, `<!--…-->` and `<!DOCTYPE svg…>`, each ending at its first closing
 mark. The rest isn't checked.
 
+A save that fails prints no report, keeps the earlier picture byte for byte, and leaves no new file.
+A picture keeps its permissions, and a symbolic link stays a link. She has to be allowed to write
+both the picture and its folder. A device or a pipe can take the picture too, but what was sent to
+one can't be taken back.
+
 If either file's name begins with `-`, the command shows its usage and writes nothing. To use such a
 name, write `./-odd.svg`.
 

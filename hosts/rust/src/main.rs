@@ -22,6 +22,9 @@ const USAGE: &str = "usage: threshold SKETCH.txt PICTURE.svg [--practice] [--upt
                      [--flip COLUMN,ROW,east|south]...";
 
 fn main() -> ExitCode {
+    #[cfg(unix)]
+    ignore_file_size_signal();
+
     let args: Vec<_> = env::args_os().skip(1).collect();
     let (sketch_file, picture_file, options) = match read_args(&args) {
         Ok(request) => request,
@@ -37,6 +40,21 @@ fn main() -> ExitCode {
             ExitCode::FAILURE
         }
     }
+}
+
+/// Makes a write past her limit on a file's size return an error. It would otherwise kill the
+/// command, which could then neither clean up nor exit with 1.
+#[cfg(unix)]
+fn ignore_file_size_signal() {
+    use std::ffi::c_int;
+    const SIGXFSZ: c_int = 25;
+    const SIG_IGN: usize = 1;
+    extern "C" {
+        fn signal(number: c_int, action: usize) -> usize;
+    }
+
+    // SAFETY: No handler is installed, so no code runs when the signal comes.
+    unsafe { signal(SIGXFSZ, SIG_IGN) };
 }
 
 fn read_args(args: &[OsString]) -> Result<(&Path, &Path, Options), String> {

@@ -319,6 +319,15 @@ fn an_open_file_that_has_no_name_can_take_the_picture() {
 }
 
 #[test]
+fn a_file_that_has_the_name_of_the_draft_is_left_alone() {
+    let folder = folder("draft");
+    let line = "echo hers > .threshold-$$-0.tmp; ln -s .threshold-$$-0.tmp hers";
+    assert!(run_after(line, &command(&folder, "o", "picture.svg")).status.success());
+    assert_eq!(read(&folder, "hers"), "hers\n");
+    assert_eq!(fs::read_dir(&folder).unwrap().count(), 4);
+}
+
+#[test]
 fn several_saves_at_once_leave_one_whole_picture() {
     let sketches = [LAMP, PINWHEEL, "o", "o|o"];
     let pictures = sketches.map(|sketch| draw("at once", sketch).1);
