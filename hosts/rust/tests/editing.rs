@@ -92,6 +92,49 @@ fn a_conflict_that_she_has_settled_does_not_come_back() {
     assert_eq!(loops(editor.design()).unwrap(), [line]);
 }
 
+/// How many strokes her one line has, when it needs no flips.
+fn strokes_without_flips(editor: &mut Editor) -> usize {
+    let kolam = editor.join().unwrap();
+    assert_eq!(kolam.flips, []);
+    let Line::One(line) = kolam.line else { panic!("the loops stayed apart") };
+    line.len()
+}
+
+#[test]
+fn a_pin_in_the_wrong_place_can_be_taken_out_and_her_later_edits_stay() {
+    let (stray, third_dot) = (Gap::SouthOf(Dot { column: 0, row: 0 }), Dot { column: 2, row: 0 });
+    let refusal = "the mirror south of column 0, row 0 isn't between two dots";
+    let mut editor = editor("o o");
+    editor.set_pin(&stray, true);
+    editor.add_dot(third_dot);
+    let pinned = editor.design().clone();
+    assert_eq!(editor.join().unwrap_err().to_string(), refusal);
+
+    editor.set_pin(&stray, false);
+    assert_eq!(loops(editor.design()).unwrap().len(), 1);
+    assert_eq!(strokes_without_flips(&mut editor), 12);
+
+    assert!(editor.undo());
+    assert_eq!(*editor.design(), pinned);
+    assert!(editor.design().dots.contains(&third_dot));
+    assert_eq!(editor.join().unwrap_err().to_string(), refusal);
+}
+
+#[test]
+fn a_mirror_in_the_wrong_place_is_refused_until_an_edit_lays_it_flat() {
+    let refusal = "the mirror east of column 0, row 0 isn't between two dots";
+    let mut editor = editor("o|");
+    editor.set_pin(&FIRST_GAP, false);
+    assert_eq!(editor.join().unwrap_err().to_string(), refusal);
+    editor.set_mirror(&FIRST_GAP, Setting::Flat);
+    assert_eq!(strokes_without_flips(&mut editor), 4);
+
+    // The library itself refuses even a flat one.
+    let mut design = sketch::parse("o").unwrap();
+    design.mirrors.push(Mirror { gap: FIRST_GAP, setting: Setting::Flat, is_pinned: false });
+    assert_eq!(join(&design).unwrap_err().to_string(), refusal);
+}
+
 #[derive(Clone, Copy, Debug)]
 enum Edit {
     Set(Setting),
