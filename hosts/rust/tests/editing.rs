@@ -142,6 +142,25 @@ enum Edit {
     Join,
 }
 
+fn apply(editor: &mut Editor, gap: &Gap, edit: Edit) {
+    match edit {
+        Edit::Set(setting) => editor.set_mirror(gap, setting),
+        Edit::Pin(is_pinned) => editor.set_pin(gap, is_pinned),
+        Edit::Join => _ = editor.join(),
+    }
+}
+
+const SETTINGS: [Setting; 3] = [Setting::Flat, Setting::Across, Setting::Along];
+
+fn every_edit_by_hand() -> Vec<Edit> {
+    [&SETTINGS.map(Edit::Set)[..], &[false, true].map(Edit::Pin)].concat()
+}
+
+fn every_mirror(gap: &Gap) -> Vec<Mirror> {
+    let mirror = |setting, is_pinned| Mirror { gap: gap.clone(), setting, is_pinned };
+    SETTINGS.map(|setting| [mirror(setting, false), mirror(setting, true)]).concat()
+}
+
 /// Every list of these items, up to a length.
 fn lists<T: Clone>(items: &[T], longest: usize) -> Vec<Vec<T>> {
     let mut all = vec![vec![]];
@@ -168,25 +187,16 @@ fn mirrors_of(design: &Design) -> [BTreeSet<(Setting, bool)>; 2] {
 
 #[test]
 fn an_edit_changes_all_that_is_in_its_gap_and_nothing_else() {
-    let settings = [Setting::Flat, Setting::Across, Setting::Along];
-    let mirrors = settings.map(|setting| {
-        [false, true].map(|is_pinned| Mirror { gap: FIRST_GAP, setting, is_pinned })
-    });
-    let edits = [&settings.map(Edit::Set)[..], &[Edit::Pin(false), Edit::Pin(true), Edit::Join]];
-
-    for listed in lists(&mirrors.concat(), 3) {
-        for edits in lists(&edits.concat(), 3) {
+    let edits = [every_edit_by_hand(), vec![Edit::Join]].concat();
+    for listed in lists(&every_mirror(&FIRST_GAP), 3) {
+        for edits in lists(&edits, 3) {
             let mut design = sketch::parse("o o|o").unwrap();
             design.mirrors.extend(listed.clone());
             let start = mirrors_of(&design);
             let mut editor = Editor::new(design);
             for &edit in &edits {
                 let expected = after(editor.design(), edit);
-                match edit {
-                    Edit::Set(setting) => editor.set_mirror(&FIRST_GAP, setting),
-                    Edit::Pin(is_pinned) => editor.set_pin(&FIRST_GAP, is_pinned),
-                    Edit::Join => _ = editor.join(),
-                }
+                apply(&mut editor, &FIRST_GAP, edit);
                 assert_eq!(mirrors_of(editor.design()), expected, "{edits:?} on {listed:?}");
             }
             while editor.undo() {}
@@ -208,4 +218,43 @@ fn after(design: &Design, edit: Edit) -> [BTreeSet<(Setting, bool)>; 2] {
         }
     }
     gaps
+}
+
+#[test]
+fn whatever_is_in_any_gap_can_be_taken_out_and_each_edit_takes_one_undo() {
+    let dot = |column| Dot { column, row: 0 };
+    let (flatten, unpin) = (Edit::Set(Setting::Flat), Edit::Pin(false));
+
+    // Her other mirrors have to stay, even a flat one that's out of place.
+    let mut rest = sketch::parse("o o!o").unwrap();
+    let stray = Mirror { gap: Gap::SouthOf(dot(2)), setting: Setting::Flat, is_pinned: false };
+    rest.mirrors.push(stray);
+    let mut expected = rest.clone();
+    expected.dots.push(dot(3));
+
+    // These have a dot on both sides, on one, on the other, and on neither.
+    for gap in [FIRST_GAP, Gap::SouthOf(dot(0)), Gap::EastOf(dot(-1)), Gap::SouthOf(dot(9))] {
+        for listed in lists(&every_mirror(&gap), 2) {
+            for earlier in lists(&every_edit_by_hand(), 2) {
+                for removal in [[flatten, unpin], [unpin, flatten]] {
+                    let mut design = rest.clone();
+                    design.mirrors.extend(listed.clone());
+                    let mut editor = Editor::new(design.clone());
+                    editor.add_dot(dot(3));
+
+                    let (edits, mut past) = ([&earlier[..], &removal].concat(), vec![design]);
+                    for &edit in &edits {
+                        past.push(editor.design().clone());
+                        apply(&mut editor, &gap, edit);
+                    }
+                    assert_eq!(*editor.design(), expected, "{edits:?} on {listed:?}");
+                    while let Some(before) = past.pop() {
+                        assert!(editor.undo());
+                        assert_eq!(*editor.design(), before);
+                    }
+                    assert!(!editor.undo());
+                }
+            }
+        }
+    }
 }
