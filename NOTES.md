@@ -21,6 +21,7 @@
 9. The flips that I'm given, made in order on my design, give exactly the line that I'm shown.
 10. The command never replaces a file of mine unless it's empty or a picture, and a save that fails
     leaves my files as they were.
+11. I can take out any mirror or pin without losing my other edits.
 
 ## Other rules
 - Dots sit on a square grid. Two dots are neighbors only if they're side by side in a row or a
@@ -42,6 +43,8 @@
   along rows and columns.
 - In the Rust caller, an edit changes every mirror that's listed in its gap. If they differ in their
   pins, setting the mirror doesn't settle that, and she has to pin or unpin it.
+- An edit empties only its own gap. If the editor is opened on a design with a flat, unpinned mirror
+  out of place, that's refused until she edits its gap.
 - She may turn a pinned mirror by hand, and it stays pinned.
 - The picture has six colors for its loops, and repeats them.
 - An unpinned crossing has no mark in the picture, whether or not it's listed.

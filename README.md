@@ -143,6 +143,9 @@ one can't be taken back.
 If either file's name begins with `-`, the command shows its usage and writes nothing. To use such a
 name, write `./-odd.svg`.
 
+To take a mirror out in the caller's `Editor`, set it flat and unpin it. An edit that leaves
+everything in a gap flat and unpinned empties that gap, even if it isn't between two dots.
+
 After the two files, `--flip 2,1,east` or `--flip 2,1,south` names the gap on that side of column 2,
 row 1. It may be repeated, and mixed with the options below in any order. These four flips make the
 pinwheel spin the other way:

@@ -24,10 +24,12 @@ impl Editor {
 
     pub fn set_mirror(&mut self, gap: &Gap, setting: Setting) {
         self.set_mirrors([(gap, setting)].into());
+        self.empty_if_blank(gap);
     }
 
     pub fn set_pin(&mut self, gap: &Gap, is_pinned: bool) {
         self.change([(gap, is_pinned)].into(), |mirror, is_pinned| mirror.is_pinned = is_pinned);
+        self.empty_if_blank(gap);
     }
 
     /// Asks the library for one line, and makes all of its flips as a single edit.
@@ -51,6 +53,15 @@ impl Editor {
 
     fn remember(&mut self) {
         self.past.push(self.design.clone());
+    }
+
+    /// Stops listing a gap that has only flat, unpinned mirrors. Between two dots they make no
+    /// difference, and anywhere else the library would refuse them.
+    fn empty_if_blank(&mut self, gap: &Gap) {
+        let mut listed = self.design.mirrors.iter().filter(|mirror| mirror.gap == *gap);
+        if listed.all(|mirror| mirror.setting == Setting::Flat && !mirror.is_pinned) {
+            self.design.mirrors.retain(|mirror| mirror.gap != *gap);
+        }
     }
 
     fn set_mirrors(&mut self, settings: BTreeMap<&Gap, Setting>) {
