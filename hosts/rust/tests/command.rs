@@ -79,6 +79,31 @@ fn the_picture_comes_first_and_a_failure_of_either_output_is_explained() {
     assert_eq!(wrong, []);
 }
 
+#[cfg(target_os = "linux")]
+fn full_disk() -> Stdio {
+    fs::File::create("/dev/full").unwrap().into()
+}
+
+#[cfg(target_os = "linux")]
+#[test]
+fn it_exits_as_usual_when_its_complaint_goes_to_a_full_disk() {
+    let (earlier, pinwheel) = ("<svg>earlier</svg>", &draw("unheard", PINWHEEL).1[..]);
+    let cases: [(&[&str], _, _, _); 4] = [
+        (&["--flip", "6,3,east"], Stdio::null(), 1, earlier),
+        (&["--bad"], Stdio::null(), 2, earlier),
+        (&[], Stdio::null(), 0, pinwheel),
+        (&[], full_disk(), 1, pinwheel),
+    ];
+    for (options, report, code, picture) in cases {
+        let folder = folder("unheard");
+        fs::write(folder.join("picture.svg"), earlier).unwrap();
+        let mut command = command(&folder, PINWHEEL, "picture.svg");
+        let status = command.args(options).stdout(report).stderr(full_disk()).status().unwrap();
+        assert_eq!(status.code(), Some(code), "{options:?}");
+        assert!(read(&folder, "picture.svg") == picture, "{options:?}");
+    }
+}
+
 /// A 2 by 2 with a pinned mirror along each pair, which makes an outer loop and an inner one.
 const RING: &str = "o=o\n! !\no=o";
 
