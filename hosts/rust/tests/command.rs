@@ -104,6 +104,43 @@ fn it_exits_as_usual_when_its_complaint_goes_to_a_full_disk() {
     }
 }
 
+#[cfg(target_os = "linux")]
+#[test]
+fn every_kind_of_failure_has_its_exit_code_wherever_the_complaint_goes() {
+    let endings = [
+        ("", 2),
+        ("--practise sketch.txt", 2),
+        ("sketch.txt /dev/null --bad", 2),
+        ("sketch.txt /dev/null --flip 0,0", 2),
+        ("sketch.txt /dev/null --practice --practice", 2),
+        ("missing.txt /dev/null", 1),
+        ("slip.txt /dev/null", 1),
+        ("/dev/null /dev/null", 1),
+        ("sketch.txt /dev/null --flip 6,3,east", 1),
+        ("sketch.txt /dev/null --start 9,9,ne,clockwise", 1),
+        ("sketch.txt sketch.txt", 1),
+        ("sketch.txt missing/picture.svg", 1),
+        ("sketch.txt /dev/full", 1),
+        ("sketch.txt /dev/null >/dev/full", 1),
+        ("sketch.txt /dev/null >report.txt", 1),
+        ("sketch.txt /dev/null", 0),
+    ];
+    let folder = folder("endings");
+    fs::write(folder.join("sketch.txt"), PINWHEEL).unwrap();
+    fs::write(folder.join("slip.txt"), "oo").unwrap();
+    for (args, code) in endings {
+        // No file may grow, and a complaint that isn't sent elsewhere goes to a closed pipe.
+        for log in ["2>/dev/null", "2>/dev/full", "2>log.txt", "2>&-", ""] {
+            let line = format!("ulimit -f 0; exec \"$0\" {args} {log}");
+            let (_, closed_pipe) = std::io::pipe().unwrap();
+            let mut shell = Command::new("sh");
+            shell.current_dir(&folder).args(["-ec", &line, env!("CARGO_BIN_EXE_threshold")]);
+            let output = shell.stderr(closed_pipe).output().unwrap();
+            assert_eq!(output.status.code(), Some(code), "{line}");
+        }
+    }
+}
+
 /// A 2 by 2 with a pinned mirror along each pair, which makes an outer loop and an inner one.
 const RING: &str = "o=o\n! !\no=o";
 
