@@ -22,6 +22,8 @@
 10. The command never replaces a file of mine unless it's empty or a picture, and a save that fails
     leaves my files as they were.
 11. I can take out any mirror or pin without losing my other edits.
+12. A mistake on the command line exits with 2, and any other failure with 1, whether or not I can
+    be told why.
 
 ## Other rules
 - Dots sit on a square grid. Two dots are neighbors only if they're side by side in a row or a

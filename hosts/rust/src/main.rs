@@ -5,6 +5,7 @@ use std::{
     env,
     error::Error,
     ffi::OsString,
+    fmt::Display,
     fs,
     io::{self, BufWriter, Write},
     path::Path,
@@ -29,14 +30,14 @@ fn main() -> ExitCode {
     let (sketch_file, picture_file, options) = match read_args(&args) {
         Ok(request) => request,
         Err(mistake) => {
-            eprintln!("threshold: {mistake}\n{USAGE}");
+            complain(format_args!("{mistake}\n{USAGE}"));
             return ExitCode::from(2);
         }
     };
     match draw(sketch_file, picture_file, options) {
         Ok(()) => ExitCode::SUCCESS,
         Err(error) => {
-            eprintln!("threshold: {error}");
+            complain(error);
             ExitCode::FAILURE
         }
     }
@@ -55,6 +56,11 @@ fn ignore_file_size_signal() {
 
     // SAFETY: No handler is installed, so no code runs when the signal comes.
     unsafe { signal(SIGXFSZ, SIG_IGN) };
+}
+
+/// Unlike `eprintln!`, this doesn't panic if she can't be told, so the exit code still tells her.
+fn complain(reason: impl Display) {
+    _ = writeln!(io::stderr(), "threshold: {reason}");
 }
 
 fn read_args(args: &[OsString]) -> Result<(&Path, &Path, Options), String> {
