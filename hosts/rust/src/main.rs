@@ -1,6 +1,9 @@
 //! Joins the design in a sketch, draws the result, and says what was flipped. With any option but
 //! `--flip`, it also teaches her the line.
 
+#[cfg(unix)]
+mod limits;
+
 use std::{
     env,
     error::Error,
@@ -24,7 +27,7 @@ const USAGE: &str = "usage: threshold SKETCH.txt PICTURE.svg [--practice] [--upt
 
 fn main() -> ExitCode {
     #[cfg(unix)]
-    ignore_file_size_signal();
+    limits::ignore_file_size_signal();
 
     let args: Vec<_> = env::args_os().skip(1).collect();
     let (sketch_file, picture_file, options) = match read_args(&args) {
@@ -41,21 +44,6 @@ fn main() -> ExitCode {
             ExitCode::FAILURE
         }
     }
-}
-
-/// Makes a write past her limit on a file's size return an error. It would otherwise kill the
-/// command, which could then neither clean up nor exit with 1.
-#[cfg(unix)]
-fn ignore_file_size_signal() {
-    use std::ffi::c_int;
-    const SIGXFSZ: c_int = 25;
-    const SIG_IGN: usize = 1;
-    extern "C" {
-        fn signal(number: c_int, action: usize) -> usize;
-    }
-
-    // SAFETY: No handler is installed, so no code runs when the signal comes.
-    unsafe { signal(SIGXFSZ, SIG_IGN) };
 }
 
 /// Unlike `eprintln!`, this doesn't panic if she can't be told, so the exit code still tells her.
