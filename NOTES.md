@@ -1,12 +1,5 @@
 # Notes
 
-## Open questions
-- What should happen when she names a pinned mirror, or a gap whose flip wouldn't join two loops?
-  The ticket "Let her say where to flip" has every named mirror flipped, but rules 1 and 2 below
-  forbid those flips, and they win. For now her list is refused, naming the gap and the reason, so
-  that she never gets an answer without a flip that she asked for. Would you rather have such a gap
-  passed over, and the rest of her list made?
-
 ## What must always hold
 1. A mirror that I pinned never moves.
 2. A mirror is flipped only when that joins two loops.
@@ -67,6 +60,8 @@
   would have done. A gap that's named twice counts once, at its first place.
 - The rest is joined as if she had handed in the design with those flips made, so it's that design's
   symmetry that's favored.
+- A gap that can't be flipped is never passed over. Her list is refused, so that she never gets an
+  answer without a flip that she asked for.
 - A faulty design is refused first. Next comes the first gap in her list without a dot on each side,
   wherever it is in the list. Then comes the first that's pinned, or whose flip wouldn't join two
   loops once her earlier ones are made. If it's both, she's told that it's pinned.

@@ -253,5 +253,6 @@ Where the proofs stop:
 - That with no blocking pins, there's one loop for each island of dots.
 - The wording of a refusal.
 - All of the Rust caller: its edits and undo, its options, the printed lesson, its picture, which
-  files it may replace, a full disk and a closed pipe. Its speed is compared with the library's, and
-  it's run on a million dots.
+  files it may replace, what a failed save leaves, and its exit codes with a full disk or a closed
+  pipe. Its speed is compared with the library's, and it's run on a million dots. That it exits with
+  1 when memory runs out was only checked by hand, and holds only on Unix.
