@@ -1,3 +1,8 @@
+//! What a design's picture shows.
+
+mod common;
+
+use common::every_mirror;
 use std::collections::BTreeSet;
 use stet_kolam::{loops, stet, Design, Dot, Gap, Mirror, Problem, Setting};
 use threshold::{editor::Editor, sketch, svg};
@@ -49,13 +54,6 @@ fn an_unpinned_crossing_leaves_no_mark() {
 #[test]
 fn a_picture_shows_what_is_in_each_gap_and_not_how_it_was_listed() {
     let corner = Dot { column: 0, row: 0 };
-    let choices = |gap: Gap| {
-        [Setting::Flat, Setting::Across, Setting::Along]
-            .map(|setting| {
-                [false, true].map(|is_pinned| Mirror { gap: gap.clone(), setting, is_pinned })
-            })
-            .concat()
-    };
     let marks = |mirrors: Vec<Mirror>| {
         let design = Design { mirrors, ..sketch::parse("o o\n\no").unwrap() };
         let svg = svg::render(&design, &loops(&design).unwrap());
@@ -63,8 +61,8 @@ fn a_picture_shows_what_is_in_each_gap_and_not_how_it_was_listed() {
     };
 
     let mut pictures = BTreeSet::new();
-    for east in choices(Gap::EastOf(corner)) {
-        for south in choices(Gap::SouthOf(corner)) {
+    for east in every_mirror(&Gap::EastOf(corner)) {
+        for south in every_mirror(&Gap::SouthOf(corner)) {
             let mut shortest = vec![east.clone(), south.clone()];
             shortest.retain(|mirror| mirror.is_pinned || mirror.setting != Setting::Flat);
             let picture = marks(shortest);

@@ -1,3 +1,8 @@
+//! The editor's edits, joins and undo.
+
+mod common;
+
+use common::{every_mirror, LAMP, SETTINGS};
 use std::collections::BTreeSet;
 use stet_kolam::{join, loops, Design, Dot, Gap, Line, Mirror, Setting};
 use threshold::{editor::Editor, sketch};
@@ -10,7 +15,7 @@ fn editor(text: &str) -> Editor {
 
 #[test]
 fn the_flips_turn_her_design_into_the_line_and_one_undo_takes_them_back() {
-    let mut editor = editor(include_str!("../sketches/lamp.txt"));
+    let mut editor = editor(LAMP);
     let before = editor.design().clone();
     let kolam = editor.join().unwrap();
 
@@ -150,15 +155,8 @@ fn apply(editor: &mut Editor, gap: &Gap, edit: Edit) {
     }
 }
 
-const SETTINGS: [Setting; 3] = [Setting::Flat, Setting::Across, Setting::Along];
-
 fn every_edit_by_hand() -> Vec<Edit> {
     [&SETTINGS.map(Edit::Set)[..], &[false, true].map(Edit::Pin)].concat()
-}
-
-fn every_mirror(gap: &Gap) -> Vec<Mirror> {
-    let mirror = |setting, is_pinned| Mirror { gap: gap.clone(), setting, is_pinned };
-    SETTINGS.map(|setting| [mirror(setting, false), mirror(setting, true)]).concat()
 }
 
 /// Every list of these items, up to a length.

@@ -1,5 +1,8 @@
 //! Reads a lesson's picture back, and measures what it shows.
 
+mod common;
+
+use common::{LAMP, PINWHEEL};
 use stet_kolam::{lesson, Direction, Dot, Quadrant, Side, Start, Stroke};
 use threshold::{sketch, svg};
 
@@ -114,7 +117,7 @@ fn after_each_move_just_the_strokes_made_are_bright_and_the_rest_of_the_line_is_
         corner: Quadrant::SouthEast,
         direction: Direction::Anticlockwise,
     };
-    for text in [include_str!("../sketches/lamp.txt"), include_str!("../sketches/pinwheel.txt")] {
+    for text in [LAMP, PINWHEEL] {
         let design = sketch::parse(text).unwrap();
         let lessons = lesson(&design, Some(&start)).unwrap();
         let loops: Vec<_> = lessons.iter().map(|taught| taught.strokes.clone()).collect();

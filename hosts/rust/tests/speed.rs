@@ -1,5 +1,8 @@
 //! The caller's work is timed against the library's, so that the machine's speed doesn't matter.
 
+mod common;
+
+use common::square;
 use std::{
     hash::{BuildHasher, BuildHasherDefault, DefaultHasher},
     time::{Duration, Instant},
@@ -8,13 +11,6 @@ use stet_kolam::{
     join, join_at, lesson, loops, Design, Direction, Dot, Gap, Quadrant, Setting, Start,
 };
 use threshold::{editor::Editor, practice, sketch, svg};
-
-/// A square of dots, with one mark in each gap of a row, and another in each gap of a column.
-fn square(side: usize, in_rows: &str, in_columns: &str) -> String {
-    let dots = vec!["o"; side].join(in_rows);
-    let between = format!("\n{}\n", vec![in_columns; side].join(" "));
-    vec![dots; side].join(&between)
-}
 
 /// Work that grows with the square of the design is about a hundred times slower at these sizes.
 fn is_in_proportion<T>(design: &Design, work: impl Fn() -> T) -> bool {

@@ -1,43 +1,27 @@
-//! Runs the built command in a folder of its own.
+//! The sketches and mirrors that several files of tests use.
 
-use std::{
-    fs,
-    path::{Path, PathBuf},
-    process::Command,
-};
+// Each file that uses this module is built by itself, and none needs all of it.
+#![allow(dead_code)]
 
+use stet_kolam::{Gap, Mirror, Setting};
+
+pub const LAMP: &str = include_str!("../../sketches/lamp.txt");
 pub const PINWHEEL: &str = include_str!("../../sketches/pinwheel.txt");
 
-/// An empty folder for one test.
-pub fn folder(name: &str) -> PathBuf {
-    let folder = Path::new(env!("CARGO_TARGET_TMPDIR")).join(name);
-    if folder.exists() {
-        fs::remove_dir_all(&folder).unwrap();
-    }
-    fs::create_dir(&folder).unwrap();
-    folder
+/// A 2 by 2 with a pinned mirror along each pair, which makes an outer loop and an inner one.
+pub const RING: &str = "o=o\n! !\no=o";
+
+/// A square of dots, with one mark in each gap of a row, and another in each gap of a column.
+pub fn square(side: usize, in_rows: &str, in_columns: &str) -> String {
+    let dots = vec!["o"; side].join(in_rows);
+    let between = format!("\n{}\n", vec![in_columns; side].join(" "));
+    vec![dots; side].join(&between)
 }
 
-/// Saves a sketch as sketch.txt, and returns a command that draws it in that folder.
-pub fn command(folder: &Path, sketch: &str, picture_file: &str) -> Command {
-    fs::write(folder.join("sketch.txt"), sketch).unwrap();
-    let mut command = Command::new(env!("CARGO_BIN_EXE_threshold"));
-    command.current_dir(folder).args(["sketch.txt", picture_file]);
-    command
-}
+pub const SETTINGS: [Setting; 3] = [Setting::Flat, Setting::Across, Setting::Along];
 
-pub fn read(folder: &Path, name: &str) -> String {
-    fs::read_to_string(folder.join(name)).unwrap()
-}
-
-/// Runs the program on a sketch, and returns what it printed and what it drew.
-pub fn draw(name: &str, sketch: &str) -> (String, String) {
-    draw_with(name, sketch, &[])
-}
-
-pub fn draw_with(name: &str, sketch: &str, options: &[&str]) -> (String, String) {
-    let folder = folder(name);
-    let output = command(&folder, sketch, "picture.svg").args(options).output().unwrap();
-    assert!(output.status.success(), "{output:?}");
-    (String::from_utf8(output.stdout).unwrap(), read(&folder, "picture.svg"))
+/// Each mirror that a gap could have.
+pub fn every_mirror(gap: &Gap) -> Vec<Mirror> {
+    let mirror = |setting, is_pinned| Mirror { gap: gap.clone(), setting, is_pinned };
+    SETTINGS.map(|setting| [mirror(setting, false), mirror(setting, true)]).concat()
 }

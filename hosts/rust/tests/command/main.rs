@@ -1,6 +1,14 @@
-mod common;
+//! Tests that run the built command.
 
-use common::{command, draw, draw_with, folder, read, PINWHEEL};
+#[path = "../common/mod.rs"]
+mod common;
+mod run;
+
+#[cfg(unix)]
+mod saving;
+
+use common::{square, PINWHEEL, RING};
+use run::{command, draw, draw_with, folder, read, shell, PROGRAM};
 use std::{
     fs,
     process::{Command, Stdio},
@@ -20,9 +28,7 @@ fn it_reports_the_flips_and_the_loops_that_remain() {
 
 #[test]
 fn ten_thousand_walled_in_dots_become_one_line() {
-    let dots = ["o"; 100].join("|");
-    let walls = format!("\n{}\n", ["-"; 100].join(" "));
-    let (report, picture) = draw("walled", &vec![dots; 100].join(&walls));
+    let (report, picture) = draw("walled", &square(100, "|", "-"));
     assert_eq!(report.matches("Flip").count(), 9_999);
     assert!(report.ends_with("One line, of 40000 strokes.\n"));
     assert_eq!(picture.matches("<path").count(), 1);
@@ -133,16 +139,11 @@ fn every_kind_of_failure_has_its_exit_code_wherever_the_complaint_goes() {
         for log in ["2>/dev/null", "2>/dev/full", "2>log.txt", "2>&-", ""] {
             let line = format!("ulimit -f 0; exec \"$0\" {args} {log}");
             let (_, closed_pipe) = std::io::pipe().unwrap();
-            let mut shell = Command::new("sh");
-            shell.current_dir(&folder).args(["-ec", &line, env!("CARGO_BIN_EXE_threshold")]);
-            let output = shell.stderr(closed_pipe).output().unwrap();
+            let output = shell(&folder, &line).stderr(closed_pipe).output().unwrap();
             assert_eq!(output.status.code(), Some(code), "{line}");
         }
     }
 }
-
-/// A 2 by 2 with a pinned mirror along each pair, which makes an outer loop and an inner one.
-const RING: &str = "o=o\n! !\no=o";
 
 /// What the program prints after the report that it gives without options.
 fn printed_lesson(name: &str, sketch: &str, options: &[&str]) -> String {
@@ -272,7 +273,7 @@ fn either_file_is_a_mistake_just_when_its_name_begins_with_a_dash() {
             for (sketch_file, picture_file) in [("sketch.txt", &name[..]), (&name, "sketch.txt")] {
                 let folder = folder("dashes");
                 fs::write(folder.join(sketch_file), PINWHEEL).unwrap();
-                let mut command = Command::new(env!("CARGO_BIN_EXE_threshold"));
+                let mut command = Command::new(PROGRAM);
                 command.current_dir(&folder).args([sketch_file, picture_file]);
                 let output = command.output().unwrap();
 
@@ -336,8 +337,7 @@ fn upto_alone_asks_for_the_lesson_and_counts_on_into_the_next_loop() {
 
 #[test]
 fn the_pinwheel_is_seventeen_moves_made_four_times() {
-    let pinwheel = include_str!("../sketches/pinwheel.txt");
-    let (report, picture) = draw_with("pinwheel", pinwheel, &["--upto", "20"]);
+    let (report, picture) = draw_with("pinwheel", PINWHEEL, &["--upto", "20"]);
     let (joining, lesson) = report.split_once("\n\n").unwrap();
     assert_eq!(joining.matches("Flip").count(), 4);
     assert!(joining.ends_with("One line, of 100 strokes."));
@@ -354,7 +354,7 @@ fn the_pinwheel_is_seventeen_moves_made_four_times() {
     assert_eq!(bright_and_faint(&picture), (vec![30], vec![70]));
 
     for upto in ["68", "500", "99999999999999999999999"] {
-        let (_, picture) = draw_with("pinwheel", pinwheel, &["--upto", upto]);
+        let (_, picture) = draw_with("pinwheel", PINWHEEL, &["--upto", upto]);
         assert_eq!(bright_and_faint(&picture), (vec![100], vec![]));
     }
 }
@@ -450,9 +450,6 @@ fn a_refused_gap_exits_with_1_after_a_fault_of_the_design_and_ahead_of_a_refused
 
 #[test]
 fn she_can_name_every_flip_among_ten_thousand_dots() {
-    let dots = ["o"; 100].join("|");
-    let sketch = vec![dots; 100].join(&format!("\n{}\n", ["-"; 100].join(" ")));
-
     // A comb: the first column is its back, and each row is a tooth.
     let back = (0..99).map(|row| (0, row, "south"));
     let teeth = (0..100).flat_map(|row| (0..99).map(move |column| (column, row, "east")));
@@ -462,6 +459,6 @@ fn she_can_name_every_flip_among_ten_thousand_dots() {
         expected +=
             &format!("Flip the mirror {side} of column {column}, row {row}: Across to Along.\n");
     }
-    let (report, _) = draw_with("comb", &sketch, &words(&options.join(" ")));
+    let (report, _) = draw_with("comb", &square(100, "|", "-"), &words(&options.join(" ")));
     assert!(report == expected + "One line, of 40000 strokes.\n");
 }

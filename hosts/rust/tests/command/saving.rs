@@ -1,10 +1,7 @@
 //! What the command does to her files when it saves a picture.
 
-#![cfg(unix)]
-
-mod common;
-
-use common::{command, draw, folder, read, PINWHEEL};
+use crate::common::{LAMP, PINWHEEL};
+use crate::run::{command, draw, folder, read, shell};
 use std::{
     collections::BTreeMap,
     fs::{self, Permissions},
@@ -12,8 +9,6 @@ use std::{
     path::{Path, PathBuf},
     process::{Command, Output, Stdio},
 };
-
-const LAMP: &str = include_str!("../sketches/lamp.txt");
 
 #[test]
 fn a_sketch_is_not_replaced_by_its_own_picture() {
@@ -162,10 +157,8 @@ fn a_file_is_a_picture_just_when_its_svg_tag_comes_after_nothing_but_a_prolog() 
 
 /// Runs a command from a shell, after a line that sets its limits or opens files for it.
 fn run_after(line: &str, command: &Command) -> Output {
-    let mut shell = Command::new("sh");
-    shell.current_dir(command.get_current_dir().unwrap());
-    shell.args(["-ec", &format!("{line}; exec \"$0\" \"$@\"")]);
-    shell.arg(command.get_program()).args(command.get_args()).output().unwrap()
+    let script = format!("{line}; exec \"$0\" \"$@\"");
+    shell(command.get_current_dir().unwrap(), &script).args(command.get_args()).output().unwrap()
 }
 
 /// Makes a write past 1 KB return an error. The shell counts in blocks of 512 bytes.
@@ -268,8 +261,7 @@ fn a_save_changes_only_the_contents_of_the_picture_and_a_failed_one_changes_noth
                 let folder = folder("layouts");
                 fs::create_dir_all(folder.join("a/b")).unwrap();
                 fs::write(folder.join("a/lamp.svg"), &lamp).unwrap();
-                let made = Command::new("sh").current_dir(&folder).args(["-ec", layout]).status();
-                assert!(made.unwrap().success());
+                assert!(shell(&folder, layout).status().unwrap().success());
                 let command = command(&folder, PINWHEEL, "picture.svg");
 
                 let (mut expected, mut answer) = (entries(&folder), (Some(1), vec![]));
