@@ -48,3 +48,21 @@ pub fn draw_with(name: &str, sketch: &str, options: &[&str]) -> (String, String)
     assert!(output.status.success(), "{output:?}");
     (String::from_utf8(output.stdout).unwrap(), read(&folder, "picture.svg"))
 }
+
+/// Runs the program where there's an earlier picture, which it mustn't touch, and returns its exit
+/// code and the first line of its complaint.
+pub fn refusal(name: &str, sketch: &str, picture_file: &str, options: &[&str]) -> (i32, String) {
+    let folder = folder(name);
+    fs::write(folder.join("picture.svg"), "<svg>earlier</svg>").unwrap();
+    let output = command(&folder, sketch, picture_file).args(options).output().unwrap();
+    assert_eq!(read(&folder, "picture.svg"), "<svg>earlier</svg>", "{options:?}");
+    assert_eq!(fs::read_dir(&folder).unwrap().count(), 2, "{options:?}");
+    assert_eq!(output.stdout, b"", "{options:?}");
+    let complaint = String::from_utf8(output.stderr).unwrap();
+    (output.status.code().unwrap(), complaint.lines().next().unwrap().into())
+}
+
+/// Splits a line of options at each space.
+pub fn words(options: &str) -> Vec<&str> {
+    options.split(' ').collect()
+}
