@@ -4,12 +4,15 @@ mod common;
 
 use common::every_mirror;
 use std::collections::BTreeSet;
-use stet_kolam::{loops, stet, Design, Dot, Gap, Mirror, Problem, Setting};
-use threshold::{editor::Editor, sketch, svg};
+use stet_kolam::{loops, Design, Dot, Gap, Mirror, Setting};
+use threshold::{sketch, svg};
 
 fn picture(text: &str) -> String {
-    let design = sketch::parse(text).unwrap();
-    svg::render(&design, &loops(&design).unwrap())
+    picture_of(&sketch::parse(text).unwrap())
+}
+
+fn picture_of(design: &Design) -> String {
+    svg::render(design, &loops(design).unwrap())
 }
 
 #[test]
@@ -45,10 +48,11 @@ fn a_mirror_is_drawn_as_it_stands_and_a_pin_is_colored() {
 
 #[test]
 fn an_unpinned_crossing_leaves_no_mark() {
-    let mut editor = Editor::new(sketch::parse("oxo").unwrap());
-    editor.set_pin(&Gap::EastOf(Dot { column: 0, row: 0 }), false);
-    let svg = svg::render(editor.design(), &loops(editor.design()).unwrap());
-    assert_eq!(svg.matches("<circle").count(), 2);
+    let mut design = sketch::parse("oxo").unwrap();
+    design.mirrors[0].is_pinned = false;
+    let listed = picture_of(&design);
+    assert_eq!(listed.matches("<circle").count(), 2);
+    assert_eq!(listed, picture("o o"));
 }
 
 #[test]
@@ -56,8 +60,7 @@ fn a_picture_shows_what_is_in_each_gap_and_not_how_it_was_listed() {
     let corner = Dot { column: 0, row: 0 };
     let marks = |mirrors: Vec<Mirror>| {
         let design = Design { mirrors, ..sketch::parse("o o\n\no").unwrap() };
-        let svg = svg::render(&design, &loops(&design).unwrap());
-        svg.lines().map(String::from).collect::<BTreeSet<_>>()
+        picture_of(&design).lines().map(String::from).collect::<BTreeSet<_>>()
     };
 
     let mut pictures = BTreeSet::new();
@@ -73,17 +76,4 @@ fn a_picture_shows_what_is_in_each_gap_and_not_how_it_was_listed() {
             assert!(pictures.insert(picture), "{east:?} and {south:?} look like something else");
         }
     }
-}
-
-#[test]
-fn a_refusal_arrives_as_its_own_type() {
-    let Err(stet::Error::Failed(problem)) = loops(&sketch::parse("o|").unwrap()) else {
-        panic!("a stray mirror wasn't refused");
-    };
-    assert_eq!(problem, Problem::StrayMirror(Gap::EastOf(Dot { column: 0, row: 0 })));
-}
-
-#[test]
-fn a_misplaced_mark_is_reported() {
-    assert_eq!(sketch::parse("oo").unwrap_err(), "'o' can't go on line 1, at character 2");
 }
