@@ -23,7 +23,8 @@ These are the ones that neither SPEC.md nor README.md gives.
 ### Designs and flips
 - Two dots are neighbors only if they're side by side in a row or a column, so dots that touch at a
   corner can't share a line.
-- Gaps are in reading order by their dots, with a dot's east before its south.
+- Gaps are in reading order by their dots, with a dot's east before its south. The blocking pins
+  are listed in that order.
 - The first loop starts at the west of the first dot in reading order, and sets off clockwise.
 - Among equally good flips, those that keep the design's symmetry are favored, and then those near
   its middle. That's a preference, and it can miss a symmetric answer.
@@ -44,6 +45,8 @@ These are the ones that neither SPEC.md nor README.md gives.
 - She may turn a pinned mirror by hand, and it stays pinned.
 
 ### The command
+- A sketch's lines may end with a carriage return and a line feed. A mark that's out of place is
+  refused by its line and character, which count from 1.
 - A column or a row that doesn't fit in 32 bits is malformed. `--upto` takes any number of digits.
 - A gap that she names is refused ahead of her start.
 - The picture is saved before the report is printed. It's no failure if the report's reader just
@@ -52,6 +55,7 @@ These are the ones that neither SPEC.md nor README.md gives.
 ### The picture
 - It has six colors for its loops, and repeats them. In a lesson, the loops take them in the order
   taught.
+- It has a margin of one unit around the dots. A unit is the distance between two, and is 64 pixels.
 - An unpinned crossing has no mark, whether or not it's listed.
 - The bright line covers whole strokes, from one side of a cell to another, so it can begin or end
   halfway through a bend. An arrowhead is on the middle of its loop's first stroke, at the corner

@@ -140,6 +140,23 @@ fn a_mirror_in_the_wrong_place_is_refused_until_an_edit_lays_it_flat() {
     assert_eq!(join(&design).unwrap_err().to_string(), refusal);
 }
 
+#[test]
+fn a_new_dot_gives_a_stray_mirror_its_place_and_each_step_can_be_undone() {
+    let mut editor = editor("o|");
+    editor.add_dot(Dot { column: 1, row: 0 });
+    let kolam = editor.join().unwrap();
+    assert_eq!(kolam.flips.len(), 1);
+    assert!(matches!(kolam.line, Line::One(line) if line.len() == 8));
+
+    assert!(editor.undo());
+    assert_eq!(*editor.design(), sketch::parse("o|o").unwrap());
+    assert!(editor.undo());
+    assert_eq!(*editor.design(), sketch::parse("o|").unwrap());
+    let refusal = "the mirror east of column 0, row 0 isn't between two dots";
+    assert_eq!(editor.join().unwrap_err().to_string(), refusal);
+    assert!(!editor.undo());
+}
+
 #[derive(Clone, Copy, Debug)]
 enum Edit {
     Set(Setting),

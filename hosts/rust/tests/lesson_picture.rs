@@ -2,19 +2,14 @@
 
 mod common;
 
-use common::{LAMP, PINWHEEL};
+use common::{attribute, elements, LAMP, PINWHEEL};
 use stet_kolam::{lesson, Direction, Dot, Quadrant, Side, Start, Stroke};
 use threshold::{sketch, svg};
 
 type Point = (f64, f64);
 
-fn attribute<'a>(element: &'a str, name: &str) -> &'a str {
-    element.split_once(&format!(" {name}='")).unwrap().1.split_once('\'').unwrap().0
-}
-
 fn arrowheads(picture: &str) -> Vec<[Point; 3]> {
-    let polygons = picture.lines().filter(|element| element.starts_with("<polygon"));
-    polygons
+    elements(picture, "polygon")
         .map(|polygon| {
             let numbers: Vec<f64> = attribute(polygon, "points")
                 .split([' ', ','])
@@ -62,7 +57,7 @@ type Piece = (String, Point, Point);
 
 fn pieces(picture: &str, is_faint: bool) -> Vec<Piece> {
     let (mut pieces, mut pen) = (vec![], (0.0, 0.0));
-    let paths = picture.lines().filter(|element| element.starts_with("<path"));
+    let paths = elements(picture, "path");
     for path in paths.filter(|path| path.contains("stroke-opacity") == is_faint) {
         let commands =
             attribute(path, "d").replace(" Z", "").replace(" L", ";L").replace(" A", ";A");

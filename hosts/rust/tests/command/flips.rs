@@ -64,6 +64,19 @@ fn a_refused_gap_exits_with_1_after_a_fault_of_the_design_and_ahead_of_a_refused
 }
 
 #[test]
+fn of_two_gaps_that_cannot_be_flipped_the_first_in_her_list_is_refused() {
+    let joins_nothing = "flipping the mirror east of column 1, row 0 wouldn't join two loops";
+    let pinned = "the mirror east of column 0, row 0 is pinned, so it can't be flipped";
+    for (options, reason) in [
+        ("--flip 1,0,east --flip 0,0,east", joins_nothing),
+        ("--flip 0,0,east --flip 1,0,east", pinned),
+    ] {
+        let refused = refusal("first fault", "o!o-o", "picture.svg", &words(options));
+        assert_eq!(refused, (1, format!("threshold: {reason}")));
+    }
+}
+
+#[test]
 fn she_can_name_every_flip_among_ten_thousand_dots() {
     // A comb: the first column is its back, and each row is a tooth.
     let back = (0..99).map(|row| (0, row, "south"));

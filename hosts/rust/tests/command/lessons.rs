@@ -1,6 +1,6 @@
 //! The lesson that `--practice`, `--start` and `--upto` ask for.
 
-use crate::common::{PINWHEEL, RING};
+use crate::common::{attribute, elements, PINWHEEL, RING};
 use crate::run::{draw, draw_with, refusal};
 
 /// What the program prints after the report that it gives without options.
@@ -13,7 +13,7 @@ fn printed_lesson(name: &str, sketch: &str, options: &[&str]) -> String {
 /// middle of each of its strokes, and has two points more if it's open, or one if it's closed.
 fn bright_and_faint(picture: &str) -> (Vec<usize>, Vec<usize>) {
     let strokes = |is_faint| {
-        let paths = picture.lines().filter(|element| element.starts_with("<path"));
+        let paths = elements(picture, "path");
         paths
             .filter(|path| path.contains("stroke-opacity") == is_faint)
             .map(|path| path.matches(['L', 'A']).count() - usize::from(!path.contains('Z')))
@@ -81,6 +81,21 @@ fn any_lesson_option_marks_each_start_with_an_arrowhead() {
     assert_eq!(arrowheads(&[]), 0);
     assert_eq!(arrowheads(&["--practice"]), 2);
     assert_eq!(arrowheads(&["--start", "1,1,nw,anticlockwise"]), 2);
+}
+
+#[test]
+fn the_loops_and_their_arrowheads_take_their_colors_in_the_order_taught() {
+    let colors = |picture, tag, paint| -> Vec<_> {
+        elements(picture, tag).map(|element| attribute(element, paint)).collect()
+    };
+    let (_, plain) = draw("colored", RING);
+    assert_eq!(bright_and_faint(&plain), (vec![12, 4], vec![]));
+    assert_eq!(colors(&plain, "path", "stroke"), ["#fffaf0", "#ffc93c"]);
+
+    let (_, taught) = draw_with("colored", RING, &["--start", "1,1,nw,anticlockwise"]);
+    assert_eq!(bright_and_faint(&taught), (vec![4, 12], vec![]));
+    assert_eq!(colors(&taught, "path", "stroke"), ["#fffaf0", "#ffc93c"]);
+    assert_eq!(colors(&taught, "polygon", "fill"), ["#fffaf0", "#ffc93c"]);
 }
 
 #[test]

@@ -1,4 +1,4 @@
-//! The sketches and mirrors that several files of tests use.
+//! What several files of tests use: sketches, mirrors, and ways to read a picture back.
 
 // Each file that uses this module is built by itself, and none needs all of it.
 #![allow(dead_code)]
@@ -24,4 +24,14 @@ pub const SETTINGS: [Setting; 3] = [Setting::Flat, Setting::Across, Setting::Alo
 pub fn every_mirror(gap: &Gap) -> Vec<Mirror> {
     let mirror = |setting, is_pinned| Mirror { gap: gap.clone(), setting, is_pinned };
     SETTINGS.map(|setting| [mirror(setting, false), mirror(setting, true)]).concat()
+}
+
+/// The elements of a picture that have this tag.
+pub fn elements<'a>(picture: &'a str, tag: &str) -> impl Iterator<Item = &'a str> {
+    let opening = format!("<{tag}");
+    picture.lines().filter(move |element| element.starts_with(&opening))
+}
+
+pub fn attribute<'a>(element: &'a str, name: &str) -> &'a str {
+    element.split_once(&format!(" {name}='")).unwrap().1.split_once('\'').unwrap().0
 }
