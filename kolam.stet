@@ -3,12 +3,12 @@
 import ./src/blocking {
   are_where_loops_meet, keep_apart, loops_meet_only_at_blocking_pins, would_join_two_loops,
 }
-import ./src/board { Board, Design, Problem }
+import ./src/board { Board, Design, Problem, is_first_fault_of_design }
 import ./src/enclosing { drawing_goes_around_its_dots, goes_around }
 import ./src/grid { Corner, Dot, Gap, Stroke }
 import ./src/joining {
-  Flip, after, can_be_flipped, flips_at, is_first_fault, joining_carries_on, cannot_be_joined,
-  each_joins_two_loops, flip_named, is_allowed, join_loops, needs_standing_up,
+  Flip, after, can_be_flipped, flips_at, is_first_fault_of_list, joining_carries_on,
+  cannot_be_joined, each_joins_two_loops, flip_named, is_allowed, join_loops, needs_standing_up,
   remaining_loops_cannot_be_joined,
 }
 import ./src/moves { has_no_repeat_under, kinds_lead_around_a_loop, kinds_of, lead_around }
@@ -46,7 +46,7 @@ export fn join(design: Design) -> Kolam fails Problem {
   claim terminates
   claim never panics except [too_many_loops]
   claim succeeds == design.is_valid()
-  claim if fails Problem(problem) { design.has_first(problem) }
+  claim if fails Problem(problem) { is_first_fault_of_design(design, problem) }
 
   // It's the answer for an empty list, so all that's claimed of `join_at` holds here too.
   claim if succeeds {
@@ -69,10 +69,13 @@ export fn join_at(design: Design, named: [Gap]) -> Kolam fails Problem {
   claim never panics except [too_many_loops]
 
   // A faulty design is refused as such. Otherwise her list is, just when it can't all be flipped.
-  claim if not design.is_valid() { fails Problem(problem) and design.has_first(problem) }
+  claim if not design.is_valid() {
+    fails Problem(problem) and is_first_fault_of_design(design, problem)
+  }
+
   claim if Board.of(design) returns given { succeeds == can_be_flipped(given, named) }
   claim if Board.of(design) returns given and fails Problem(problem) {
-    is_first_fault(given, named, problem)
+    is_first_fault_of_list(given, named, problem)
   }
 
   // A pinned mirror never moves.
@@ -180,7 +183,7 @@ export fn loops(design: Design) -> List<Loop> fails Problem {
   claim terminates
   claim never panics except [too_many_loops]
   claim succeeds == design.is_valid()
-  claim if fails Problem(problem) { design.has_first(problem) }
+  claim if fails Problem(problem) { is_first_fault_of_design(design, problem) }
   claim if succeeds { is_drawing(Board.of(design), result) }
 
   Tracing.of(Board.of(design)).loops
@@ -199,7 +202,7 @@ export fn lesson(design: Design, chosen: Start?) -> List<LoopLesson> fails Probl
     if design.is_valid() {
       problem is :no_dot_at_start(dot) and chosen?.dot == dot
     } else {
-      design.has_first(problem)
+      is_first_fault_of_design(design, problem)
     }
   }
 

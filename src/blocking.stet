@@ -2,7 +2,9 @@
 // Nothing here runs.
 
 import ./board { Board, Mirror, Setting, partners_pair_up }
-import ./connection { corners_of, is_an_equivalence, is_closed, on_one_loop, partners_share_a_loop }
+import ./connection {
+  corners_of, is_an_equivalence, is_closed, loops_meet_at, on_one_loop, partners_share_a_loop,
+}
 import ./grid { Corner, Gap, Stroke }
 import ./joining { drawn_loops_are_apart, is_fully_joined }
 import ./splicing { flip_joins_two_loops, is_end, joins_two_loops, strands_cover_their_gap }
@@ -43,12 +45,6 @@ spec fn agrees_at(other: Board, board: Board, gaps: [Gap]) -> Bool {
 // These are just the gaps at which two different loops meet.
 pub spec fn are_where_loops_meet(board: Board, gaps: [Gap]) -> Bool {
   every gap: Gap { gaps.has(gap) == loops_meet_at(board, gap) }
-}
-
-// Two different loops pass the mirror in this gap.
-pub spec fn loops_meet_at(board: Board, gap: Gap) -> Bool {
-  mirror = board.mirrors.get(gap) else return false
-  not on_one_loop(board, mirror.strands().0.corner(), mirror.strands().1.corner())
 }
 
 pub proof fn loops_meet_only_at_blocking_pins(

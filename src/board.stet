@@ -69,12 +69,12 @@ pub spec fn Design.is_valid(self) -> Bool {
 }
 
 // The problem is true of the design, and no gap that comes before the one it names is at fault.
-pub spec fn Design.has_first(self, problem: Problem) -> Bool {
+pub spec fn is_first_fault_of_design(design: Design, problem: Problem) -> Bool {
   match problem {
-    :no_dots => @dots.is_empty()
-    :stray_mirror(gap) => @has_stray_at(gap) and @is_sound_before(gap)
+    :no_dots => design.dots.is_empty()
+    :stray_mirror(gap) => design.has_stray_at(gap) and design.is_sound_before(gap)
     :conflicting_mirrors(gap) =>
-      @has_conflict_at(gap) and not @has_stray_at(gap) and @is_sound_before(gap)
+      design.has_conflict_at(gap) and not design.has_stray_at(gap) and design.is_sound_before(gap)
     :no_dot_at_start(_) | :stray_flip(_) | :pinned_flip(_) | :flip_joins_nothing(_) => false
   }
 }
@@ -111,7 +111,7 @@ pub fn Board.of(design: Design) -> Board fails Problem {
   claim terminates
   claim never panics
   claim succeeds == design.is_valid()
-  claim if fails Problem(problem) { design.has_first(problem) }
+  claim if fails Problem(problem) { is_first_fault_of_design(design, problem) }
   claim if succeeds { result.shows(design) }
 
   if design.dots.is_empty() { fail :no_dots }
@@ -142,7 +142,7 @@ pub fn Board.of(design: Design) -> Board fails Problem {
 fn placed_mirrors(design: Design, dots: Set<Dot>) -> Map<Gap, Mirror> fails Problem {
   proved require design.dots.size > 0, every dot: Dot { dots.has(dot) == design.dots.has(dot) }
   claim succeeds == design.is_valid()
-  claim if fails Problem(problem) { design.has_first(problem) }
+  claim if fails Problem(problem) { is_first_fault_of_design(design, problem) }
   claim if succeeds {
     (every mirror in design.mirrors { result.get(mirror.gap) == mirror })
       and every gap, mirror in result {

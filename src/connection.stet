@@ -2,7 +2,7 @@
 // loops are traced or joined.
 
 import ./board { Board, partners_pair_up }
-import ./grid { Corner, Dot, Stroke }
+import ./grid { Corner, Dot, Gap, Stroke }
 
 // The line never leaves these corners, so they make up some whole loops.
 pub spec fn is_closed(board: Board, corners: SpecSet<Corner>) -> Bool {
@@ -17,6 +17,12 @@ pub spec fn on_one_loop(board: Board, a: Corner, b: Corner) -> Bool {
   every corners: SpecSet<Corner> {
     if is_closed(board, corners) { corners.has(a) == corners.has(b) }
   }
+}
+
+// Two different loops pass the mirror in this gap.
+pub spec fn loops_meet_at(board: Board, gap: Gap) -> Bool {
+  mirror = board.mirrors.get(gap) else return false
+  not on_one_loop(board, mirror.strands().0.corner(), mirror.strands().1.corner())
 }
 
 pub proof fn is_an_equivalence(board: Board) {

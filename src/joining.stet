@@ -5,9 +5,10 @@
 // are its edges, and the mirrors to flip are a spanning forest, which Kruskal's algorithm finds.
 
 import graph { UnionFind }
-import ./blocking { loops_meet_at }
 import ./board { Board, Problem, Setting, partners_pair_up }
-import ./connection { corners_of, is_an_equivalence, is_closed, on_one_loop, partners_share_a_loop }
+import ./connection {
+  corners_of, is_an_equivalence, is_closed, loops_meet_at, on_one_loop, partners_share_a_loop,
+}
 import ./forest {
   connecting_as_much_takes_as_many_joins, connects, each_meeting_is_connected,
   each_meeting_joins_at_most_once, join_count, root,
@@ -108,7 +109,7 @@ pub spec fn can_be_flipped(board: Board, named: [Gap]) -> Bool {
 
 // The problem names her first gap that isn't between two dots. If there's none, it names the first
 // that can't be flipped, and says why.
-pub spec fn is_first_fault(board: Board, named: [Gap], problem: Problem) -> Bool {
+pub spec fn is_first_fault_of_list(board: Board, named: [Gap], problem: Problem) -> Bool {
   if named.first_where(gap => not board.mirrors.has(gap)) is some(gap) {
     return problem == :stray_flip(gap)
   }
@@ -129,7 +130,7 @@ pub spec fn is_first_fault(board: Board, named: [Gap], problem: Problem) -> Bool
 pub fn flip_named(edit board: Board, named: [Gap]) -> List<Flip> fails Problem {
   spec start = old board
   claim succeeds == can_be_flipped(start, named)
-  claim if fails Problem(problem) { is_first_fault(start, named, problem) }
+  claim if fails Problem(problem) { is_first_fault_of_list(start, named, problem) }
   claim if succeeds {
     result == flips_at(start, named) and is_partly_joined(start, result, board)
   }
