@@ -3,6 +3,10 @@
 // Where two different loops meet at a mirror, any other setting splices them into one, and leaves
 // the rest alone. So the loops are the nodes of a graph, the unpinned mirrors at which they meet
 // are its edges, and the mirrors to flip are a spanning forest, which Kruskal's algorithm finds.
+//
+// That's done in two rounds. `flip_named` takes the gaps that she named, and refuses any that can't
+// be flipped. `join_loops` then starts afresh from the board that those leave, and chooses the
+// rest. Both make each flip with `Round.try_flip`, which keeps the rules in `is_partly_joined`.
 
 import graph { UnionFind }
 import ./board { Board, Problem, Setting, partners_pair_up }
@@ -46,6 +50,19 @@ pub spec fn is_allowed(board: Board, flip: Flip) -> Bool {
   not mirror.is_pinned
     and flip.from == mirror.setting
     and (flip.from, flip.to) is (:across, :along) | (:along, :across) | (:flat, :across)
+}
+
+// The flips lead from `start` to `board` within the rules. Each is where two loops met, and
+// wherever two still meet, the mirror is as it was. So one round's flips can't undo another's.
+pub spec fn is_partly_joined(start: Board, flips: [Flip], board: Board) -> Bool {
+  identical(board, after(start, flips))
+    and board.keeps_pins_of(start)
+    and start.keeps_pins_of(board)
+    and each_joins_two_loops(start, flips)
+    and (every flip in flips { is_allowed(start, flip) and loops_meet_at(start, flip.gap) })
+    and every gap: Gap {
+      if loops_meet_at(board, gap) { board.mirrors.get(gap) == start.mirrors.get(gap) }
+    }
 }
 
 // Whatever could be joined by setting `start`'s unpinned mirrors is joined on `board`.
@@ -138,81 +155,94 @@ pub fn flip_named(edit board: Board, named: [Gap]) -> List<Flip> fails Problem {
   if named.is_empty() { return [] }  // This saves a tracing.
   if named.first_where(gap => not board.mirrors.has(gap)) is some(gap) { fail :stray_flip(gap) }
 
-  tracing = Tracing.of(board)
-  var flips = List<Flip>(), joined = UnionFind.new(), seen = Set<Gap>()
+  var round = Round.new(board), seen = Set<Gap>()
   for at, gap in named {
+    invariant identical(round.start, start) and round.has_reached(board)
+    invariant round.flips == flips_at(start, named[..at]) and can_be_flipped(start, named[..at])
     invariant every other: Gap { seen.has(other) == named[..at].has(other) }
     invariant every other: Gap {
       seen.has(other) or board.mirrors.get(other) == start.mirrors.get(other)
     }
 
-    invariant flips == flips_at(start, named[..at]) and can_be_flipped(start, named[..at])
-    invariant identical(board, after(start, flips)) and identical(board.dots, start.dots)
-    invariant board.keeps_pins_of(start) and start.keeps_pins_of(board)
-    invariant every flip in flips { is_allowed(start, flip) }
-    invariant tracks_loops(joined, tracing, board)
-    invariant flipped_only_where_joined(joined, tracing, start, board)
-
-    spec board_before = board
-    spec joined_before = joined
     proof first_gaps_can_be_flipped(start, named, at + 1)
     if not seen.add(gap) { continue }
     mirror = board.mirrors[gap]
     if mirror.is_pinned { fail :pinned_flip(gap) }
 
     (one, other) = mirror.strands()
-    (first, second) = (tracing.loop_of(one), tracing.loop_of(other))
-    if not joined.union(first, second) { fail :flip_joins_nothing(gap) }
-    flip = Flip { gap, from: mirror.setting, to: mirror.setting.flipped() }
-    board.set(gap, flip.to)
-    spec meeting = Meeting { mirror, first, second }
-    proof flip_matches_union(start, tracing, meeting, board_before, joined_before, board, joined)
-    flips.push(flip)
+    (first, second) = (round.tracing.loop_of(one), round.tracing.loop_of(other))
+    meeting = Meeting { mirror, first, second }
+    if not round.try_flip(edit board, meeting) { fail :flip_joins_nothing(gap) }
   }
 
-  proof loops_meet_only_at_unflipped_mirrors(start, tracing, board, joined)
-  flips
+  round.flips
 }
 
 // Flips mirrors until no two loops meet at an unpinned one, and returns the flips in order.
 pub fn join_loops(edit board: Board) -> List<Flip> {
   spec start = old board
-  claim identical(board, after(start, result)) and identical(board.dots, start.dots)
-  claim every flip in result { is_allowed(start, flip) }
-  claim every flip in result { loops_meet_at(start, flip.gap) }
-  claim each_joins_two_loops(start, result)
+  claim is_partly_joined(start, result, board)
   claim is_fully_joined(start, board)
-  claim board.keeps_pins_of(start)
   claim needs_standing_up(start, result.count(flip => flip.from == :flat))
 
-  tracing = Tracing.of(board)
-  meetings = candidates(board, tracing)
-  var flips = List<Flip>(), joined = UnionFind.new()
+  var round = Round.new(board)
+  spec tracing = round.tracing
+  meetings = candidates(board, round.tracing)
   for at, meeting in meetings {
-    invariant identical(board, after(start, flips)) and identical(board.dots, start.dots)
-    invariant board.keeps_pins_of(start)
-    invariant every flip in flips { is_allowed(start, flip) }
-    invariant every flip in flips { loops_meet_at(start, flip.gap) }
-    invariant each_joins_two_loops(start, flips)
-    invariant tracks_loops(joined, tracing, board)
-    invariant flipped_only_where_joined(joined, tracing, start, board)
-    invariant every earlier in meetings[..at] { are_joined(joined, earlier.first, earlier.second) }
-    invariant every index: Int { joined.smallest_in_set(index) == root(meetings[..at], index) }
-    invariant flips.count(flip => flip.from == :flat) == flat_joins(meetings, at)
+    invariant identical(round.start, start) and round.has_reached(board)
+    invariant identical(round.tracing, tracing)
+    invariant every done in meetings[..at] { are_joined(round.joined, done.first, done.second) }
+    invariant every index: Int {
+      round.joined.smallest_in_set(index) == root(meetings[..at], index)
+    }
 
-    spec board_before = board
-    spec joined_before = joined
-    if not joined.union(meeting.first, meeting.second) { continue }
-    from = meeting.mirror.setting
-    flip = Flip { gap: meeting.mirror.gap, from, to: from.flipped() }
-    board.set(flip.gap, flip.to)
-    proof flip_matches_union(start, tracing, meeting, board_before, joined_before, board, joined)
-    flips.push(flip)
+    invariant round.flips.count(flip => flip.from == :flat) == flat_joins(meetings, at)
+
+    _ = round.try_flip(edit board, meeting)
   }
 
-  proof nothing_is_left_to_join(start, tracing, meetings, board, joined)
-  proof fewest_are_stood_up(start, tracing, meetings, board, joined)
-  flips
+  proof nothing_is_left_to_join(start, round.tracing, meetings, board, round.joined)
+  proof fewest_are_stood_up(start, round.tracing, meetings, board, round.joined)
+  round.flips
+}
+
+// A round of flips that's under way.
+type Round {
+  // The board as the round found it, and its loops.
+  start: ProofOnly<Board>,
+  tracing: Tracing,
+
+  // Which of those loops are now one, and the flips that made them so.
+  joined: UnionFind,
+  flips: List<Flip>,
+}
+
+fn Round.new(board: Board) -> Round {
+  Round { start: proof_only(board), tracing: Tracing.of(board), joined: UnionFind.new(), flips: [] }
+}
+
+// Flips the meeting's mirror and records that, unless its loops are one already. Returns whether it
+// did.
+fn Round.try_flip(edit self, edit board: Board, meeting: Meeting) -> Bool {
+  proved require @has_reached(board), @tracing.has_meeting(@start, meeting)
+  proved require not meeting.mirror.is_pinned
+
+  spec gap = meeting.mirror.gap
+  spec made = Flip { gap, from: meeting.mirror.setting, to: meeting.mirror.setting.flipped() }
+  claim @has_reached(board)
+  claim identical(@start, old @start) and identical(@tracing, old @tracing)
+  claim result == not are_joined(old @joined, meeting.first, meeting.second)
+  claim @flips == if result { old @flips + [made] } else { old @flips }
+  claim board.differs_only_at(old board, gap)
+
+  if not @joined.union(meeting.first, meeting.second) { return false }
+  from = meeting.mirror.setting
+  flip = Flip { gap: meeting.mirror.gap, from, to: from.flipped() }
+  board.set(flip.gap, flip.to)
+  proof flip_matches_union(@start, @tracing, meeting, old board, old @joined, board, @joined)
+  proof loops_meet_only_at_unflipped_mirrors(@start, @tracing, board, @joined)
+  @flips.push(flip)
+  true
 }
 
 // The meetings at unpinned mirrors, best first. Flat mirrors come last, so that as few as possible

@@ -28,6 +28,14 @@ spec fn flipped_only_where_joined(
   }
 }
 
+// The round's flips have led to this board within the rules, and its union-find has kept up.
+spec fn Round.has_reached(self, board: Board) -> Bool {
+  is_partly_joined(@start, @flips, board)
+    and @tracing.labels(@start)
+    and tracks_loops(@joined, @tracing, board)
+    and flipped_only_where_joined(@joined, @tracing, @start, board)
+}
+
 // These are all of the meetings at unpinned mirrors, in any order.
 spec fn are_candidates(board: Board, tracing: Tracing, meetings: [Meeting]) -> Bool {
   (every meeting in meetings {
@@ -73,6 +81,32 @@ proof fn flip_matches_union(
   claim flipped_only_where_joined(joined, tracing, start, board)
 
   flip_joins_two_loops(before, board, meeting.mirror)
+}
+
+proof fn loops_meet_only_at_unflipped_mirrors(
+  start: Board,
+  tracing: Tracing,
+  board: Board,
+  joined: UnionFind,
+) {
+  require tracing.labels(start), identical(board.dots, start.dots)
+  require tracks_loops(joined, tracing, board)
+  require flipped_only_where_joined(joined, tracing, start, board)
+  claim every gap: Gap {
+    if loops_meet_at(board, gap) { board.mirrors.get(gap) == start.mirrors.get(gap) }
+  } by {
+    if start.mirrors.get(gap) is some(mirror) and board.mirrors.get(gap) is some(now) {
+      (one, two) = mirror.strands()
+      (first, second) = (tracing.loop_at[one.corner()], tracing.loop_at[two.corner()])
+      prove tracing.has_meeting(start, Meeting { mirror, first, second })
+      strands_cover_their_gap(start, mirror, now.strands().1)
+      prove is_end(start, one, two, now.strands().1)
+      partners_share_a_loop(start, one)
+      partners_share_a_loop(start, two)
+      prove tracing.loop_at.get(now.strands().1.corner()) is some(index)
+        and (index == first or index == second)
+    }
+  }
 }
 
 // Any other setting of the unpinned mirrors only links strokes that are on one loop already.
