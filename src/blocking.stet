@@ -7,7 +7,7 @@ import ./connection {
 }
 import ./grid { Corner, Gap, Stroke }
 import ./joining { drawn_loops_are_apart, is_fully_joined }
-import ./splicing { flip_joins_two_loops, is_end, joins_two_loops, strands_cover_their_gap }
+import ./splicing { flip_joins_two_loops, joins_two_loops, setting_relinks_only_its_gap }
 import ./tracing { Loop, is_drawing }
 
 // There's a mirror in this gap, and either of its other settings would join two loops.
@@ -117,20 +117,7 @@ proof fn other_stays_on_the_loop(board: Board, gaps: [Gap], other: Board, stroke
   claim on_one_loop(board, stroke.corner(), other.partner(stroke).corner())
 
   is_an_equivalence(board)
-  partners_share_a_loop(board, stroke)
-  if stroke.dot.gap(stroke.from) is some(gap)
-      and board.mirrors.get(gap) is some(mirror)
-      and not gaps.has(gap) {
-    (one, two) = mirror.strands()
-    strands_cover_their_gap(board, mirror, stroke)
-    strands_cover_their_gap(board, mirror, other.partner(stroke))
-    partners_share_a_loop(board, one)
-    partners_share_a_loop(board, two)
-    prove is_end(board, one, two, stroke) and is_end(board, one, two, other.partner(stroke))
-    prove on_one_loop(board, one.corner(), two.corner())
-  } else {
-    prove other.partner(stroke) == board.partner(stroke)
-  }
+  setting_relinks_only_its_gap(board, other, stroke)
 }
 
 proof fn other_joins_nothing(board: Board, gaps: [Gap], other: Board, a: Corner, b: Corner) {

@@ -18,7 +18,10 @@ import ./forest {
   each_meeting_joins_at_most_once, join_count, root,
 }
 import ./grid { Corner, Gap, Stroke }
-import ./splicing { flip_joins_two_loops, is_end, joins_two_loops, strands_cover_their_gap }
+import ./splicing {
+  flip_joins_two_loops, is_end, joins_two_loops, setting_relinks_only_its_gap,
+  strands_cover_their_gap,
+}
 import ./symmetry { preferred_gaps }
 import ./tracing { Loop, Meeting, Tracing, is_drawing, loop_is_whole, passes }
 

@@ -81,6 +81,41 @@ pub proof fn strands_cover_their_gap(board: Board, mirror: Mirror, stroke: Strok
     == (stroke.dot.gap(stroke.from) == mirror.gap)
 }
 
+// Another setting only relinks the four strokes at its gap. So if `other` gives a stroke a new
+// partner, it has changed the mirror there, and both strokes are on the loops that pass that
+// mirror.
+pub proof fn setting_relinks_only_its_gap(board: Board, other: Board, stroke: Stroke) {
+  require identical(other.dots, board.dots)
+
+  spec partner = other.partner(stroke)
+  claim board.dots.has(partner.dot) == board.dots.has(stroke.dot)
+  claim if partner == board.partner(stroke) {
+    on_one_loop(board, stroke.corner(), partner.corner())
+  } else {
+    stroke.dot.gap(stroke.from) is some(gap)
+      and board.mirrors.get(gap) is some(mirror)
+      and other.mirrors.get(gap)?.setting != mirror.setting
+      and reaches(board, mirror.strands().0, mirror.strands().1, stroke.corner())
+      and reaches(board, mirror.strands().0, mirror.strands().1, partner.corner())
+  }
+
+  is_an_equivalence(board)
+  partners_pair_up(other, stroke)
+  partners_share_a_loop(board, stroke)
+  if stroke.dot.gap(stroke.from) is some(gap)
+      and board.mirrors.get(gap) is some(mirror)
+      and other.mirrors.get(gap)?.setting != mirror.setting {
+    (one, two) = mirror.strands()
+    strands_cover_their_gap(board, mirror, stroke)
+    strands_cover_their_gap(board, mirror, partner)
+    prove is_end(board, one, two, stroke) and is_end(board, one, two, partner)
+    partners_share_a_loop(board, one)
+    partners_share_a_loop(board, two)
+  } else {
+    prove partner == board.partner(stroke)
+  }
+}
+
 proof fn flip_rewires(before: Board, after: Board, mirror: Mirror) {
   require before.mirrors.get(mirror.gap) == mirror
   require after.differs_only_at(before, mirror.gap)

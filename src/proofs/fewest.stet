@@ -46,28 +46,8 @@ proof fn changes_link_what_they_connect(
   claim tracing.loop_at.get(other.partner(stroke).corner()) is some(index)
     and root(changes, index) == root(changes, tracing.loop_at[stroke.corner()])
 
-  prove every s: Stroke {
-    if start.dots.has(s.dot) {
-      tracing.loop_at.get(s.corner()) == tracing.loop_at.get(start.partner(s).corner())
-    }
-  } by {
-    partners_pair_up(start, s)
-  }
-
-  partners_pair_up(other, stroke)
+  setting_relinks_only_its_gap(start, other, stroke)
   each_meeting_is_connected(changes)
-  if stroke.dot.gap(stroke.from) is some(gap)
-      and start.mirrors.get(gap) is some(mirror)
-      and other.mirrors.get(gap)?.setting != mirror.setting {
-    (one, two) = mirror.strands()
-    strands_cover_their_gap(start, mirror, stroke)
-    strands_cover_their_gap(start, mirror, other.partner(stroke))
-    prove is_end(start, one, two, stroke) and is_end(start, one, two, other.partner(stroke))
-    prove root(changes, tracing.loop_at[one.corner()])
-      == root(changes, tracing.loop_at[two.corner()])
-  } else {
-    prove other.partner(stroke) == start.partner(stroke)
-  }
 }
 
 // Loops can only be joined through the mirrors that are changed.

@@ -125,26 +125,13 @@ proof fn other_links_nothing_new(
   require other.keeps_pins_of(start), start.dots.has(stroke.dot)
   claim on_one_loop(board, stroke.corner(), other.partner(stroke).corner())
 
-  prove every s: Stroke {
-    if start.dots.has(s.dot) {
-      tracing.loop_at.get(s.corner()) == tracing.loop_at.get(start.partner(s).corner())
-    }
-  } by {
-    partners_pair_up(start, s)
-    partners_share_a_loop(start, s)
-  }
-
-  partners_pair_up(other, stroke)
+  setting_relinks_only_its_gap(start, other, stroke)
   if stroke.dot.gap(stroke.from) is some(gap)
       and start.mirrors.get(gap) is some(mirror)
       and not mirror.is_pinned {
+    // If two loops met at this mirror, it was a candidate.
     (one, two) = mirror.strands()
-    strands_cover_their_gap(start, mirror, stroke)
-    strands_cover_their_gap(start, mirror, other.partner(stroke))
-    prove is_end(start, one, two, stroke) and is_end(start, one, two, other.partner(stroke))
     prove are_joined(joined, tracing.loop_at[one.corner()], tracing.loop_at[two.corner()])
-  } else {
-    prove other.partner(stroke) == start.partner(stroke)
   }
 }
 
