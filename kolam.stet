@@ -1,10 +1,8 @@
 // Turns a grid of dots and mirrors into one unbroken kolam line.
+//
+// The claims on the exports are what it promises. src/proofs/README.md is a guide to their proofs.
 
-import ./src/blocking {
-  are_where_loops_meet, keep_apart, loops_meet_only_at_blocking_pins, would_join_two_loops,
-}
 import ./src/board { Board, Design, Problem, is_first_fault_of_design }
-import ./src/enclosing { drawing_goes_around_its_dots, goes_around }
 import ./src/grid { Corner, Dot, Gap, Stroke }
 import ./src/joining {
   Flip, after, can_be_flipped, flips_at, is_first_fault_of_list, joining_carries_on,
@@ -12,6 +10,10 @@ import ./src/joining {
   remaining_loops_cannot_be_joined,
 }
 import ./src/moves { has_no_repeat_under, kinds_lead_around_a_loop, kinds_of, lead_around }
+import ./src/proofs/blocking {
+  are_where_loops_meet, keep_apart, loops_meet_only_at_blocking_pins, would_join_two_loops,
+}
+import ./src/proofs/enclosing { drawing_goes_around_its_dots, goes_around }
 import ./src/teaching { LoopLesson, Start, is_rotation, rotations_are_a_drawing, teach }
 import ./src/tracing { Loop, Tracing, is_drawing, too_many_loops }
 

@@ -9,16 +9,16 @@
 // rest. Both make each flip with `Round.try_flip`, which keeps the rules in `is_partly_joined`.
 
 import graph { UnionFind }
-import ./board { Board, Problem, Setting, partners_pair_up }
-import ./connection {
-  corners_of, is_an_equivalence, is_closed, loops_meet_at, on_one_loop, partners_share_a_loop,
+import ./board { Board, Problem, Setting }
+import ./grid { Corner, Gap, Stroke }
+import ./proofs/connection {
+  corners_of, is_closed, loops_meet_at, on_one_loop, partners_share_a_loop,
 }
-import ./forest {
+import ./proofs/forest {
   connecting_as_much_takes_as_many_joins, connects, each_meeting_is_connected,
   each_meeting_joins_at_most_once, join_count, root,
 }
-import ./grid { Corner, Gap, Stroke }
-import ./splicing {
+import ./proofs/splicing {
   flip_joins_two_loops, is_end, joins_two_loops, setting_relinks_only_its_gap,
   strands_cover_their_gap,
 }

@@ -1,8 +1,10 @@
 // Bounces a line through a board, and finds the loops that it makes.
 
 import ./board { Board, Mirror, partners_pair_up }
-import ./connection { corners_of, is_an_equivalence, is_closed, on_one_loop, partners_share_a_loop }
 import ./grid { Corner, Stroke, corner_has_two_strokes }
+import ./proofs/connection {
+  corners_of, is_an_equivalence, is_closed, on_one_loop, partners_share_a_loop,
+}
 
 part proofs/tracing
 

@@ -1,6 +1,6 @@
 // Counts the joins that a list of meetings makes between numbered loops. Nothing here runs.
 
-import ./tracing { Meeting }
+import ../tracing { Meeting }
 
 // The smallest loop that this one is part of, once the loops at each meeting have been joined.
 pub spec fn root(meetings: [Meeting], index: Int) -> Int {

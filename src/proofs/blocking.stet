@@ -1,14 +1,12 @@
 // What the blocking pins are, and why they're the mirrors at which two of the finished loops meet.
 // Nothing here runs.
 
-import ./board { Board, Mirror, Setting, partners_pair_up }
-import ./connection {
-  corners_of, is_an_equivalence, is_closed, loops_meet_at, on_one_loop, partners_share_a_loop,
-}
-import ./grid { Corner, Gap, Stroke }
-import ./joining { drawn_loops_are_apart, is_fully_joined }
+import ../board { Board, Setting }
+import ../grid { Corner, Gap, Stroke }
+import ../joining { drawn_loops_are_apart, is_fully_joined }
+import ../tracing { Loop, is_drawing }
+import ./connection { corners_of, is_an_equivalence, is_closed, loops_meet_at, on_one_loop }
 import ./splicing { flip_joins_two_loops, joins_two_loops, setting_relinks_only_its_gap }
-import ./tracing { Loop, is_drawing }
 
 // There's a mirror in this gap, and either of its other settings would join two loops.
 pub spec fn would_join_two_loops(board: Board, gap: Gap) -> Bool {

@@ -1,8 +1,8 @@
 // Why changing a mirror at which two loops meet makes them one. Nothing here runs.
 
-import ./board { Board, Mirror, partners_pair_up }
+import ../board { Board, Mirror, partners_pair_up }
+import ../grid { Corner, Gap, Stroke, corner_has_two_strokes }
 import ./connection { corners_of, is_an_equivalence, is_closed, on_one_loop, partners_share_a_loop }
-import ./grid { Corner, Gap, Stroke, corner_has_two_strokes }
 
 // The two pieces of line at this gap were on different loops. Those are now one loop, and every
 // other loop passes the corners that it did before.
@@ -82,8 +82,7 @@ pub proof fn strands_cover_their_gap(board: Board, mirror: Mirror, stroke: Strok
 }
 
 // Another setting only relinks the four strokes at its gap. So if `other` gives a stroke a new
-// partner, it has changed the mirror there, and both strokes are on the loops that pass that
-// mirror.
+// partner, it has changed the mirror there, and both strokes are on the loops that pass it.
 pub proof fn setting_relinks_only_its_gap(board: Board, other: Board, stroke: Stroke) {
   require identical(other.dots, board.dots)
 

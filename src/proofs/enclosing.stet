@@ -1,9 +1,9 @@
 // What it means for a line to go around a dot, and why a drawing goes around each of its own.
 // Nothing here runs.
 
-import ./board { Board }
-import ./grid { Corner, Dot, Stroke, stroke_cuts_its_corner }
-import ./tracing { Loop, is_drawing, passes }
+import ../board { Board }
+import ../grid { Corner, Dot, Stroke, stroke_cuts_its_corner }
+import ../tracing { Loop, is_drawing, passes }
 
 // The dot is inside the closed line: a ray from it to the east crosses an odd number of strokes.
 pub spec fn goes_around(strokes: [Stroke], dot: Dot) -> Bool { crossings(strokes, dot) % 2 == 1 }

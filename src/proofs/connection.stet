@@ -1,8 +1,8 @@
 // What it means for two corners to be on one loop. Nothing here runs, and it doesn't depend on how
 // loops are traced or joined.
 
-import ./board { Board, partners_pair_up }
-import ./grid { Corner, Dot, Gap, Stroke }
+import ../board { Board, partners_pair_up }
+import ../grid { Corner, Dot, Gap, Stroke }
 
 // The line never leaves these corners, so they make up some whole loops.
 pub spec fn is_closed(board: Board, corners: SpecSet<Corner>) -> Bool {
