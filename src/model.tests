@@ -6,8 +6,8 @@ import ./grid { Dot, Gap, Side, Stroke }
 
 pub type Point = (Int, Int)
 
-// One diagonal move of the ball.
-pub type Move = (Point, Point)
+// One stroke, as a diagonal step from a point to the next.
+pub type Step = (Point, Point)
 
 fn center(dot: Dot) -> Point { (2 * Int(dot.column), 2 * Int(dot.row)) }
 
@@ -28,12 +28,12 @@ pub fn place_of(gap: Gap) -> Point {
   }
 }
 
-pub fn move_of(stroke: Stroke) -> Move {
+pub fn step_of(stroke: Stroke) -> Step {
   (beside(stroke.dot, stroke.from), beside(stroke.dot, stroke.to))
 }
 
-fn undirected(move: Move) -> Move {
-  if move.0 < move.1 { move } else { (move.1, move.0) }
+fn undirected(step: Step) -> Step {
+  if step.0 < step.1 { step } else { (step.1, step.0) }
 }
 
 pub type Floor { dots: Set<Point>, settings: Map<Point, Setting> }
@@ -45,8 +45,8 @@ pub fn Floor.of(design: Design) -> Floor {
   }
 }
 
-fn Floor.after(self, move: Move) -> Move {
-  ((from_x, from_y), (x, y)) = move
+fn Floor.after(self, step: Step) -> Step {
+  ((from_x, from_y), (x, y)) = step
   (dx, dy) = (x - from_x, y - from_y)
   is_in_a_row = x % 2 != 0
   pair = if is_in_a_row { [(x - 1, y), (x + 1, y)] } else { [(x, y - 1), (x, y + 1)] }
@@ -58,24 +58,24 @@ fn Floor.after(self, move: Move) -> Move {
   ((x, y), if is_upright { (x - dx, y + dy) } else { (x + dx, y - dy) })
 }
 
-fn Floor.all_moves(self) -> List<Move> {
-  var moves = List<Move>()
+fn Floor.all_steps(self) -> List<Step> {
+  var steps = List<Step>()
   for (x, y) in @dots {
     for (dx, dy) in [(-1, -1), (-1, 1), (1, -1), (1, 1)] {
-      moves.push(undirected(((x + dx, y), (x, y + dy))))
+      steps.push(undirected(((x + dx, y), (x, y + dy))))
     }
   }
 
-  moves
+  steps
 }
 
 pub fn Floor.loop_count(self) -> Int {
-  var seen = Set<Move>(), count = 0
-  for first in @all_moves() {
+  var seen = Set<Step>(), count = 0
+  for first in @all_steps() {
     if seen.has(first) { continue }
     count += 1
-    var move = first
-    while seen.add(undirected(move)) { move = @after(move) }
+    var step = first
+    while seen.add(undirected(step)) { step = @after(step) }
   }
 
   count
@@ -97,26 +97,26 @@ pub fn Floor.island_count(self) -> Int {
   count
 }
 
-// Whether these are closed paths of the ball, which together make each move exactly once.
+// Whether these are closed paths of the ball, which together make each step exactly once.
 pub fn Floor.is_drawn_by(self, loops: [List<Stroke>]) -> Bool {
-  var drawn = List<Move>()
+  var drawn = List<Step>()
   for strokes in loops {
     if strokes.is_empty() { return false }
     for at, stroke in strokes {
-      if @after(move_of(stroke)) != move_of(strokes[(at + 1) % strokes.size]) { return false }
-      drawn.push(undirected(move_of(stroke)))
+      if @after(step_of(stroke)) != step_of(strokes[(at + 1) % strokes.size]) { return false }
+      drawn.push(undirected(step_of(stroke)))
     }
   }
 
-  drawn.sorted() == @all_moves().sorted()
+  drawn.sorted() == @all_steps().sorted()
 }
 
 // Whether the dot is inside the line: a ray from it to the east crosses an odd number of times.
-// The ray runs just below the dot's row, so that it never meets the end of a move.
+// The ray runs just below the dot's row, so that it never meets the end of a step.
 pub fn encloses(line: [Stroke], dot: Dot) -> Bool {
   (x, y) = center(dot)
   crossings =
-    line.map(move_of).count(((from, to)) => { min(from.1, to.1) == y and from.0 + to.0 > 2 * x })
+    line.map(step_of).count(((from, to)) => { min(from.1, to.1) == y and from.0 + to.0 > 2 * x })
 
   crossings % 2 == 1
 }

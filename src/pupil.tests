@@ -1,15 +1,12 @@
 // A plain model of someone who's given a lesson. She knows its words and not the design, and shares
 // no code with the library. Her floor has the model's doubled lengths.
 
-import ./model { Point }
+import ./model { Point, Step }
 import ./moves { Hand, Kind, Move }
 import ./teaching { Start }
 
-// One stroke, from a point to the next.
-pub type Step = (Point, Point)
-
 // The step that a start names.
-pub fn step_of(start: Start) -> Step {
+pub fn step_named_by(start: Start) -> Step {
   (x, y) = (2 * Int(start.dot.column), 2 * Int(start.dot.row))
   north = (x, y - 1)
   east = (x + 1, y)
@@ -47,7 +44,7 @@ fn after(step: Step, kind: Kind) -> Step? {
 
 // What she draws. Returns none if she can't make a move, or doesn't end where she began.
 pub fn follow(start: Start, moves: [Move], times: Int) -> List<Step>? {
-  var steps = List<Step>(), step = step_of(start)
+  var steps = List<Step>(), step = step_named_by(start)
   for move in repeated(moves, times) {
     for _ in 0..move.count {
       steps.push(step)
@@ -55,14 +52,14 @@ pub fn follow(start: Start, moves: [Move], times: Int) -> List<Step>? {
     }
   }
 
-  if step == step_of(start) { steps } else { none }
+  if step == step_named_by(start) { steps } else { none }
 }
 
 pub fn repeated(moves: [Move], times: Int) -> List<Move> {
   List.filled_by(moves.size * times, at => moves[at % moves.size])
 }
 
-// Reads moves in the ticket's words, such as "round right 3, straight 1".
+// Reads moves by their kinds and counts, as in "round right 3, straight 1".
 pub fn moves_in(words: Str) -> List<Move> {
   words.split(',').map(phrase => {
     parts = phrase.words().list()

@@ -2,9 +2,9 @@ import random
 import ../kolam { lesson, loops }
 import ../src/board { Design, Problem }
 import ../src/grid { Dot, Stroke }
-import ../src/model { Floor, move_of }
+import ../src/model { Floor, step_of }
 import ../src/moves { Move }
-import ../src/pupil { follow, moves_in, repeated, step_of }
+import ../src/pupil { follow, moves_in, repeated, step_named_by }
 import ../src/sketch { dot_at, random_design, rectangle, sketch }
 import ../src/teaching { Direction, LoopLesson, Quadrant, Start }
 
@@ -120,7 +120,7 @@ test "someone who follows only the start, moves and times draws the design" (see
   lessons = lesson(design, if each(false, true) { random_start(design, seed) } else { none })
   expect Floor.of(design).is_drawn_by(lessons.map(taught => taught.strokes))
   for taught in lessons {
-    expect follow(taught.start, taught.moves, taught.times) == taught.strokes.map(move_of)
+    expect follow(taught.start, taught.moves, taught.times) == taught.strokes.map(step_of)
   }
 }
 
@@ -159,8 +159,8 @@ test "her loop goes her way, and the others keep the preview's order and directi
   var others = List<LoopLesson>()
   for at, strokes in loops(design) {
     backward = strokes.reversed().map(stroke => stroke.reversed())
-    hers = if strokes.map(move_of).has(step_of(chosen)) { strokes } else { backward }
-    if hers.map(move_of).find(step_of(chosen)) is some(first) {
+    hers = if strokes.map(step_of).has(step_named_by(chosen)) { strokes } else { backward }
+    if hers.map(step_of).find(step_named_by(chosen)) is some(first) {
       expect is_taught_as(hers[first..] + hers[..first], lessons[0])
     } else {
       others.push(unchosen[at])

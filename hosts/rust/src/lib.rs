@@ -1,7 +1,7 @@
 //! A small drawing application on top of the kolam library.
 
+pub mod command_line;
 pub mod editor;
-pub mod options;
 pub mod picture;
 pub mod practice;
 pub mod sketch;

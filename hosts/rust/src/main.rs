@@ -7,37 +7,31 @@ mod limits;
 use std::{
     env,
     error::Error,
-    ffi::OsString,
     fmt::Display,
     fs,
     io::{self, BufWriter, Write},
-    path::Path,
     process::ExitCode,
 };
 use stet_kolam::{lesson, Flip, Gap, Kolam, Line, LoopLesson};
 use threshold::{
+    command_line::{self, Request, USAGE},
     editor::Editor,
-    options::{self, Options, Practice},
     picture, practice, sketch, svg,
 };
-
-const USAGE: &str = "usage: threshold SKETCH.txt PICTURE.svg [--practice] [--upto N] \
-                     [--start COLUMN,ROW,ne|se|sw|nw,clockwise|anticlockwise] \
-                     [--flip COLUMN,ROW,east|south]...";
 
 fn main() -> ExitCode {
     #[cfg(unix)]
     limits::ignore_file_size_signal();
 
     let args: Vec<_> = env::args_os().skip(1).collect();
-    let (sketch_file, picture_file, options) = match read_args(&args) {
+    let request = match command_line::parse(&args) {
         Ok(request) => request,
         Err(mistake) => {
             complain(format_args!("{mistake}\n{USAGE}"));
             return ExitCode::from(2);
         }
     };
-    match draw(sketch_file, picture_file, options) {
+    match draw(&request) {
         Ok(()) => ExitCode::SUCCESS,
         Err(error) => {
             complain(error);
@@ -51,30 +45,19 @@ fn complain(reason: impl Display) {
     _ = writeln!(io::stderr(), "threshold: {reason}");
 }
 
-fn read_args(args: &[OsString]) -> Result<(&Path, &Path, Options), String> {
-    // If she forgets the picture's name, an option mustn't take its place, however it's spelled.
-    let is_file = |arg: &OsString| !arg.as_encoded_bytes().starts_with(b"-");
-    match args {
-        [sketch_file, picture_file, rest @ ..] if is_file(sketch_file) && is_file(picture_file) => {
-            Ok((sketch_file.as_ref(), picture_file.as_ref(), options::parse(rest)?))
-        }
-        _ => Err("name the sketch and the picture first".into()),
-    }
-}
-
-fn draw(sketch_file: &Path, picture_file: &Path, options: Options) -> Result<(), Box<dyn Error>> {
+fn draw(Request { sketch_file, picture_file, options }: &Request) -> Result<(), Box<dyn Error>> {
     let text = fs::read_to_string(sketch_file)
         .map_err(|error| format!("can't read {}: {error}", sketch_file.display()))?;
     let mut editor = Editor::new(sketch::parse(&text)?);
     let kolam = editor.join_at(&options.named)?;
     let design = editor.design();
-    let (picture, lessons) = match (options.practice, &kolam.line) {
-        (Some(Practice { start, upto }), _) => {
-            let lessons = lesson(design, start.as_ref())?;
-            (svg::render_lesson(design, &lessons, upto), lessons)
+    let (picture, lessons) = match (options.wants_lesson(), &kolam.line) {
+        (true, _) => {
+            let lessons = lesson(design, options.start.as_ref())?;
+            (svg::render_lesson(design, &lessons, options.upto), lessons)
         }
-        (None, Line::One(strokes)) => (svg::render(design, std::slice::from_ref(strokes)), vec![]),
-        (None, Line::Apart { loops, .. }) => (svg::render(design, loops), vec![]),
+        (false, Line::One(strokes)) => (svg::render(design, std::slice::from_ref(strokes)), vec![]),
+        (false, Line::Apart { loops, .. }) => (svg::render(design, loops), vec![]),
     };
     picture::save(picture_file, &picture)
         .map_err(|error| format!("can't write {}: {error}", picture_file.display()))?;
