@@ -1,6 +1,7 @@
 import random
 import ./src/model { Floor, encloses, every_outcome, is_pinned }
 import ./src/sketch { dot_at, random_design, rectangle, sketch }
+import ./tests/answer { drawn }
 
 test "a lone dot is circled clockwise, from its west" {
   expect loops(sketch(["o"])).map(line => line.map(stroke => stroke.to))
@@ -20,7 +21,7 @@ test "the first loop sets off clockwise from the west of the first dot in readin
   first = loops(design)[0][0]
   expect design.dots.all(dot => (first.dot.row, first.dot.column) <= (dot.row, dot.column))
   expect first.from == :west and first.to == :north
-  expect join(design).loops()[0][0] == first
+  expect drawn(join(design))[0][0] == first
 }
 
 test "a bare rectangle has as many loops as the greatest common divisor of its sides" {
@@ -51,13 +52,6 @@ test "the model rejects a line that's open, incomplete, repeated or through a mi
   expect not floor.is_drawn_by([])
   expect not floor.is_drawn_by([line, line])
   expect not Floor.of(sketch(["o-o"])).is_drawn_by([line])
-}
-
-fn Kolam.loops(self) -> List<Loop> {
-  match @line {
-    :one(line) => [line]
-    :apart(loops: left, ..) => left
-  }
 }
 
 test "a design that's already one line is left alone" {
@@ -96,12 +90,12 @@ test "pins can keep loops apart, and the rest are still joined" {
 
 test "pinned crossings stay crossings" {
   kolam = join(sketch(["oxo", "x x", "oxo"]))
-  expect kolam.flips.is_empty() and kolam.loops().size == 2
+  expect kolam.flips.is_empty() and drawn(kolam).size == 2
 }
 
 test "dots that only touch at a corner stay apart" {
   kolam = join(sketch(["o", "", "  o"]))
-  expect kolam.flips.is_empty() and kolam.loops().size == 2
+  expect kolam.flips.is_empty() and drawn(kolam).size == 2
   expect kolam.line is :apart(loops: _, blocking_pins: [])
 }
 
@@ -117,7 +111,7 @@ test "each flip joins two loops at an unpinned mirror, and the line obeys them" 
     floor = flipped
   }
 
-  expect floor.is_drawn_by(kolam.loops())
+  expect floor.is_drawn_by(drawn(kolam))
   expect (kolam.line is :one(_)) == (floor.loop_count() == 1)
 }
 
@@ -130,7 +124,7 @@ test "a single line has every dot inside it" (seed: u64) {
 
 test "each dot is inside one of the loops that remain" (seed: u64) {
   design = random_design(seed)
-  left = join(design).loops()
+  left = drawn(join(design))
   expect design.dots.all(dot => left.any(line => encloses(line, dot)))
 }
 
@@ -146,7 +140,7 @@ test "no setting makes fewer loops, or as few with fewer mirrors added" (seed: u
   design = random_design(seed, 3, 2)
   kolam = join(design)
   added = kolam.flips.count(flip => flip.from == :flat)
-  expect every_outcome(design).min() == (kolam.loops().size, added)
+  expect every_outcome(design).min() == (drawn(kolam).size, added)
 }
 
 test "the order in which she placed things doesn't matter, nor listing them twice" (seed: u64) {
@@ -166,7 +160,7 @@ test "the blocking pins are just those whose removal would leave fewer loops" (s
   for at, mirror in design.mirrors {
     var freed = copy design
     freed.mirrors[at].is_pinned = false
-    expect join(freed).loops().size == left.size - Int(pins.has(mirror.gap))
+    expect drawn(join(freed)).size == left.size - Int(pins.has(mirror.gap))
   }
 }
 
@@ -174,5 +168,5 @@ test "with no blocking pins, there's one loop for each island of dots" (seed: u6
   design = random_design(seed)
   kolam = join(design)
   is_blocked = kolam.line is :apart(loops: _, blocking_pins: [_, ..])
-  expect is_blocked == (kolam.loops().size > Floor.of(design).island_count())
+  expect is_blocked == (drawn(kolam).size > Floor.of(design).island_count())
 }

@@ -134,15 +134,12 @@ pub fn Floor.setting(self, gap: Gap) -> Setting { @settings.get(place_of(gap)) e
 pub fn every_outcome(design: Design) -> List<(Int, Int)> {
   start = Floor.of(design)
   var floors: List<(Floor, Int)> = [(start, 0)]
-  for dot in design.dots {
-    for (gap, (dx, dy)) in [(Gap.east_of(dot), (1, 0)), (Gap.south_of(dot), (0, 1))] {
-      (x, y) = place_of(gap)
-      if not start.dots.has((x + dx, y + dy)) or is_pinned(design, gap) { continue }
-      floors = floors.flat_map(((floor, added)) => Setting.all.map(setting => {
-        is_added = start.setting(gap) == :flat and setting != :flat
-        (floor.with_setting(gap, setting), added + Int(is_added))
-      }))
-    }
+  for gap in gaps_of(design) {
+    if is_pinned(design, gap) { continue }
+    floors = floors.flat_map(((floor, added)) => Setting.all.map(setting => {
+      is_added = start.setting(gap) == :flat and setting != :flat
+      (floor.with_setting(gap, setting), added + Int(is_added))
+    }))
   }
 
   floors.map(((floor, added)) => (floor.loop_count(), added))

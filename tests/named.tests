@@ -5,20 +5,13 @@ import ../src/grid { Gap }
 import ../src/joining { Flip }
 import ../src/model { Floor, gaps_of, is_pinned }
 import ../src/sketch { dot_at, random_design, rectangle, sketch, walled_square }
-import ../src/tracing { Loop }
+import ./answer { drawn }
 
 fn east(column: Int, row: Int) -> Gap { :east_of(dot_at(column, row)) }
 fn south(column: Int, row: Int) -> Gap { :south_of(dot_at(column, row)) }
 
 fn stood_up(gap: Gap) -> Flip { Flip { gap, from: :flat, to: :across } }
 fn opened(gap: Gap) -> Flip { Flip { gap, from: :across, to: :along } }
-
-fn drawn(kolam: Kolam) -> List<Loop> {
-  match kolam.line {
-    :one(line) => [line]
-    :apart(loops: left, ..) => left
-  }
-}
 
 fn sizes(kolam: Kolam) -> List<Int> { drawn(kolam).map(line => Int(line.size)) }
 
