@@ -2,8 +2,9 @@
 
 pub mod command_line;
 pub mod editor;
-pub mod picture;
 pub mod practice;
+pub mod report;
+pub mod saving;
 pub mod sketch;
 pub mod svg;
 

@@ -10,13 +10,14 @@ use std::{
     fmt::Display,
     fs,
     io::{self, BufWriter, Write},
+    path::Path,
     process::ExitCode,
 };
-use stet_kolam::{lesson, Flip, Gap, Kolam, Line, LoopLesson};
+use stet_kolam::{lesson, Design, Kolam, Line, LoopLesson, Stroke};
 use threshold::{
     command_line::{self, Request, USAGE},
     editor::Editor,
-    picture, practice, sketch, svg,
+    report, saving, sketch, svg,
 };
 
 fn main() -> ExitCode {
@@ -31,7 +32,7 @@ fn main() -> ExitCode {
             return ExitCode::from(2);
         }
     };
-    match draw(&request) {
+    match run(&request) {
         Ok(()) => ExitCode::SUCCESS,
         Err(error) => {
             complain(error);
@@ -45,50 +46,43 @@ fn complain(reason: impl Display) {
     _ = writeln!(io::stderr(), "threshold: {reason}");
 }
 
-fn draw(Request { sketch_file, picture_file, options }: &Request) -> Result<(), Box<dyn Error>> {
-    let text = fs::read_to_string(sketch_file)
-        .map_err(|error| format!("can't read {}: {error}", sketch_file.display()))?;
-    let mut editor = Editor::new(sketch::parse(&text)?);
+/// Any refusal comes before the picture is touched, and a report is printed only once it's saved.
+fn run(Request { sketch_file, picture_file, options }: &Request) -> Result<(), Box<dyn Error>> {
+    let mut editor = Editor::new(read_sketch(sketch_file)?);
     let kolam = editor.join_at(&options.named)?;
     let design = editor.design();
-    let (picture, lessons) = match (options.wants_lesson(), &kolam.line) {
-        (true, _) => {
-            let lessons = lesson(design, options.start.as_ref())?;
-            (svg::render_lesson(design, &lessons, options.upto), lessons)
-        }
-        (false, Line::One(strokes)) => (svg::render(design, std::slice::from_ref(strokes)), vec![]),
-        (false, Line::Apart { loops, .. }) => (svg::render(design, loops), vec![]),
+    let (picture, lessons) = if options.wants_lesson() {
+        let lessons = lesson(design, options.start.as_ref())?;
+        (svg::render_lesson(design, &lessons, options.upto), lessons)
+    } else {
+        (svg::render(design, loops_of(&kolam.line)), vec![])
     };
-    picture::save(picture_file, &picture)
-        .map_err(|error| format!("can't write {}: {error}", picture_file.display()))?;
+    save_picture(picture_file, &picture)?;
+    print_report(&kolam, &lessons)?;
+    Ok(())
+}
 
-    match report(&kolam, &lessons, BufWriter::new(io::stdout().lock())) {
+fn loops_of(line: &Line) -> &[Vec<Stroke>] {
+    match line {
+        Line::One(strokes) => std::slice::from_ref(strokes),
+        Line::Apart { loops, .. } => loops,
+    }
+}
+
+fn read_sketch(file: &Path) -> Result<Design, String> {
+    let text = fs::read_to_string(file)
+        .map_err(|error| format!("can't read {}: {error}", file.display()))?;
+    sketch::parse(&text)
+}
+
+fn save_picture(file: &Path, picture: &str) -> Result<(), String> {
+    saving::save(file, picture).map_err(|error| format!("can't write {}: {error}", file.display()))
+}
+
+fn print_report(kolam: &Kolam, lessons: &[LoopLesson]) -> Result<(), String> {
+    match report::print(kolam, lessons, BufWriter::new(io::stdout().lock())) {
         // A reader such as `head` may stop when it has seen enough.
         Err(error) if error.kind() == io::ErrorKind::BrokenPipe => Ok(()),
-        other => other.map_err(|error| format!("can't print the report: {error}").into()),
-    }
-}
-
-fn report(kolam: &Kolam, lessons: &[LoopLesson], mut out: impl Write) -> io::Result<()> {
-    for Flip { gap, from, to } in &kolam.flips {
-        writeln!(out, "Flip the mirror {}: {from:?} to {to:?}.", describe(gap))?;
-    }
-    match &kolam.line {
-        Line::One(strokes) => writeln!(out, "One line, of {} strokes.", strokes.len())?,
-        Line::Apart { loops, blocking_pins } => {
-            writeln!(out, "{} loops remain apart.", loops.len())?;
-            for gap in blocking_pins {
-                writeln!(out, "Unpinning the mirror {} would join two.", describe(gap))?;
-            }
-        }
-    }
-    practice::print(lessons, &mut out)?;
-    out.flush()
-}
-
-fn describe(gap: &Gap) -> String {
-    match gap {
-        Gap::EastOf(dot) => format!("east of column {}, row {}", dot.column, dot.row),
-        Gap::SouthOf(dot) => format!("south of column {}, row {}", dot.column, dot.row),
+        other => other.map_err(|error| format!("can't print the report: {error}")),
     }
 }
