@@ -1,7 +1,7 @@
 //! The design that's being edited, and its history. The library keeps no state of its own.
 
 use std::collections::BTreeMap;
-use stet_kolam::{stet, Design, Dot, Gap, Kolam, Mirror, Problem, Setting};
+use stet_kolam::{stet, Design, Dot, Flip, Gap, Kolam, Mirror, Problem, Setting};
 
 pub struct Editor {
     design: Design,
@@ -23,13 +23,11 @@ impl Editor {
     }
 
     pub fn set_mirror(&mut self, gap: &Gap, setting: Setting) {
-        self.set_mirrors([(gap, setting)].into());
-        self.empty_if_blank(gap);
+        self.edit_by_hand(gap, setting, |mirror, setting| mirror.setting = setting);
     }
 
     pub fn set_pin(&mut self, gap: &Gap, is_pinned: bool) {
-        self.change([(gap, is_pinned)].into(), |mirror, is_pinned| mirror.is_pinned = is_pinned);
-        self.empty_if_blank(gap);
+        self.edit_by_hand(gap, is_pinned, |mirror, is_pinned| mirror.is_pinned = is_pinned);
     }
 
     /// Asks the library for one line, and makes all of its flips as a single edit.
@@ -41,7 +39,7 @@ impl Editor {
     pub fn join_at(&mut self, named: &[Gap]) -> Result<Kolam, stet::Error<Problem>> {
         let kolam = stet_kolam::join_at(&self.design, named)?;
         if !kolam.flips.is_empty() {
-            self.set_mirrors(kolam.flips.iter().map(|flip| (&flip.gap, flip.to)).collect());
+            self.make_flips(&kolam.flips);
         }
         Ok(kolam)
     }
@@ -55,16 +53,19 @@ impl Editor {
         self.past.push(self.design.clone());
     }
 
-    /// Stops listing a gap that has only flat, unpinned mirrors. Between two dots they make no
-    /// difference, and anywhere else the library would refuse them.
-    fn empty_if_blank(&mut self, gap: &Gap) {
+    /// Changes one gap, and empties it if that leaves only flat, unpinned mirrors. Between two dots
+    /// they make no difference, and anywhere else the library would refuse them.
+    fn edit_by_hand<T: Copy>(&mut self, gap: &Gap, value: T, set: fn(&mut Mirror, T)) {
+        self.change([(gap, value)].into(), set);
         let mut listed = self.design.mirrors.iter().filter(|mirror| mirror.gap == *gap);
         if listed.all(|mirror| mirror.setting == Setting::Flat && !mirror.is_pinned) {
             self.design.mirrors.retain(|mirror| mirror.gap != *gap);
         }
     }
 
-    fn set_mirrors(&mut self, settings: BTreeMap<&Gap, Setting>) {
+    /// A flip always leaves its mirror standing, so there's never a gap to empty.
+    fn make_flips(&mut self, flips: &[Flip]) {
+        let settings = flips.iter().map(|flip| (&flip.gap, flip.to)).collect();
         self.change(settings, |mirror, setting| mirror.setting = setting);
     }
 
