@@ -189,11 +189,10 @@ pub fn join_loops(edit board: Board) -> List<Flip> {
   claim needs_standing_up(start, result.count(flip => flip.from == :flat))
 
   var round = Round.new(board)
-  spec tracing = round.tracing
   meetings = candidates(board, round.tracing)
   for at, meeting in meetings {
+    // The flips so far keep the rules, and the loops at each meeting that's done are one.
     invariant identical(round.start, start) and round.has_reached(board)
-    invariant identical(round.tracing, tracing)
     invariant every done in meetings[..at] { are_joined(round.joined, done.first, done.second) }
     invariant every index: Int {
       round.joined.smallest_in_set(index) == root(meetings[..at], index)

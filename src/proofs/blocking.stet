@@ -114,7 +114,6 @@ proof fn other_stays_on_the_loop(board: Board, gaps: [Gap], other: Board, stroke
   require are_where_loops_meet(board, gaps), agrees_at(other, board, gaps)
   claim on_one_loop(board, stroke.corner(), other.partner(stroke).corner())
 
-  is_an_equivalence(board)
   setting_relinks_only_its_gap(board, other, stroke)
 }
 
