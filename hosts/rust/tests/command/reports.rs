@@ -17,6 +17,14 @@ fn it_reports_the_flips_and_the_loops_that_remain() {
 }
 
 #[test]
+fn the_readme_shows_the_pinwheel_and_its_report() {
+    let readme = include_str!("../../../../README.md");
+    for shown in [PINWHEEL, &draw("readme", PINWHEEL).0] {
+        assert!(readme.contains(&format!("```text\n{shown}```")), "{shown}");
+    }
+}
+
+#[test]
 fn ten_thousand_walled_in_dots_become_one_line() {
     let (report, picture) = draw("walled", &square(100, "|", "-"));
     assert_eq!(report.matches("Flip").count(), 9_999);
